@@ -1,0 +1,65 @@
+// Decides which cells connect across the corner where four of them meet.
+
+import ./grid { Grid }
+
+// A corner connects one of its two diagonals at most, so regions can never cross.
+//
+//     falling   # .      rising   . #
+//               . #               # .
+pub type Link = unlinked | falling | rising
+
+// Returns the link at a corner, given the labels of the four cells around it.
+pub fn link<L: Equal, Rank: Ordered>(
+  top_left: L,
+  top_right: L,
+  bottom_left: L,
+  bottom_right: L,
+  rank: pure fn(L) -> Rank,
+) -> Link {
+  spec is_checkerboard = top_left == bottom_right and top_right == bottom_left
+
+  // Different labels never connect.
+  claim if result is :falling { top_left == bottom_right }
+  claim if result is :rising { top_right == bottom_left }
+
+  // In a checkerboard, a label connects exactly if it outranks the other.
+  claim if is_checkerboard { (result is :falling) == (rank(top_left) > rank(top_right)) }
+  claim if is_checkerboard { (result is :rising) == (rank(top_right) > rank(top_left)) }
+
+  // Anywhere else, equal labels always do.
+  claim if top_left == bottom_right and not is_checkerboard { result is :falling }
+  claim if top_right == bottom_left and not is_checkerboard { result is :rising }
+
+  match (top_left == bottom_right, top_right == bottom_left) {
+    (false, false) => :unlinked
+    (true, false) => :falling
+    (false, true) => :rising
+    (true, true) if top_left == top_right => :unlinked  // They're all connected by their sides.
+    (true, true) if rank(top_left) > rank(top_right) => :falling
+    (true, true) if rank(top_right) > rank(top_left) => :rising
+    (true, true) => :unlinked
+  }
+}
+
+// Returns the link at the top left corner of each cell, in reading order.
+pub fn ranked<L: Owned + Equal, Rank: Ordered>(
+  grid: Grid<L>,
+  rank: pure fn(L) -> Rank,
+) -> List<Link> {
+  var links = apart(grid)
+  if links.is_empty() { return links }
+
+  cells = grid.cells
+  for y in 1..grid.height {
+    for x in 1..grid.width {
+      at = y * grid.width + x
+      above = at - grid.width
+      links[at] = link(cells[above - 1], cells[above], cells[at - 1], cells[at], rank)
+    }
+  }
+
+  links
+}
+
+// The same, for a grid whose cells only connect by their sides.
+pub fn apart<L: Owned>(grid: Grid<L>) -> List<Link> { List.filled(grid.cells.size, Link.unlinked) }

@@ -2,7 +2,38 @@
 
 pub module
 
+import ./src/corners { Link }
+import ./src/geometry
 import ./src/grid
+import ./src/regions
 
 pub type Grid<L: Owned> = grid.Grid<L>
 pub type GridError = grid.GridError
+pub type Point = geometry.Point
+pub type Region<L: Owned> = regions.Region<L>
+pub type RegionId = regions.RegionId
+
+// The regions of a grid.
+pub type Outlines<L: Owned> { pub readonly regions: List<Region<L>>, region_ids: Grid<RegionId> }
+
+// Traces a grid in which cells only connect by their sides.
+pub fn trace<L: Owned + Equal + Copy>(labels: Grid<L>) -> Outlines<L> {
+  trace_with_links(labels, corners.apart(labels))
+}
+
+// Traces a grid in which cells also connect by their corners. Where two labels meet in a
+// checkerboard, the one with the higher rank connects, and in a tie neither does.
+pub fn trace_connecting_corners<L: Owned + Equal + Copy, Rank: Ordered>(
+  labels: Grid<L>,
+  rank: pure fn(L) -> Rank,
+) -> Outlines<L> {
+  trace_with_links(labels, corners.ranked(labels, rank))
+}
+
+fn trace_with_links<L: Owned + Equal + Copy>(labels: Grid<L>, links: [Link]) -> Outlines<L> {
+  (found, region_ids) = regions.find(labels, links)
+  Outlines { regions: found, region_ids }
+}
+
+// Returns the region of the cell in column x of row y, or none if that's outside the grid.
+pub fn Outlines.region_at(self, x: Int, y: Int) -> RegionId? { try @region_ids.get(x, y) }

@@ -49,3 +49,10 @@ pub fn Grid.from_rows<L: Owned + Copy>(rows: [List<L>]) -> Grid<L> fails GridErr
 pub fn Grid.get(self, x: Int, y: Int) -> read L? {
   if 0 <= x < @width and 0 <= y < @height { @cells[y * @width + x] } else { none }
 }
+
+// Returns a grid of the same shape that holds other cells.
+pub fn Grid.with_cells<L: Owned, Other: Owned>(self, take cells: List<Other>) -> Grid<Other> {
+  require cells.size == @cells.size
+
+  Grid { width: @width, height: @height, cells }
+}

@@ -1,0 +1,46 @@
+// Small grids whose answers were worked out by hand.
+
+import outlines { Grid, Outlines, Point, trace, trace_connecting_corners }
+
+import ./samples { picture }
+
+fn areas(traced: Outlines<Char>) -> List<(Char, Int)> {
+  traced.regions.map(region => (region.label, Int(region.area)))
+}
+
+test "regions are numbered in the reading order of their first cells" {
+  traced = trace(picture("a.a.b aaa.b"))
+  expect areas(traced) == [('a', 5), ('.', 1), ('.', 2), ('b', 2)]
+  expect traced.regions[2].start == Point { x: 3, y: 0 }
+  expect traced.region_at(2, 0) == 0 and traced.region_at(5, 0) is none
+}
+
+test "in a checkerboard, only the label that ranks higher connects" {
+  board = picture("ab ba")
+  expect areas(trace_connecting_corners(board, label => label == 'a'))
+    == [('a', 2), ('b', 1), ('b', 1)]
+  expect areas(trace_connecting_corners(board, label => label)) == [('a', 1), ('b', 2), ('a', 1)]
+  expect trace_connecting_corners(board, _ => 0).regions.size == 4
+  expect trace(board).regions.size == 4
+}
+
+data Parcel { owner: Text, is_wooded: Bool }
+
+test "a label can be anything that == compares" {
+  (wood, field) =
+    (Parcel { owner: "Ann", is_wooded: true }, Parcel { owner: "Ann", is_wooded: false })
+  traced = trace(Grid.new(3, 1, [wood, wood, field]))
+  expect traced.regions.map(region => region.label) == [wood, field]
+}
+
+test "a NaN equals nothing, so each is a region of its own" {
+  traced = trace(Grid.new(4, 1, [0.5, 0.5, 0.0 / 0.0, 0.0 / 0.0]))
+  expect traced.regions.map(region => region.area) == [2, 1, 1]
+}
+
+test "an empty grid has no regions, however long it is" {
+  (width, height) = each((0, 1 << 50), (1 << 50, 0))
+  empty = Grid.new(width, height, List<Int>())
+  expect trace(empty).regions.is_empty()
+  expect trace_connecting_corners(empty, label => label).regions.is_empty()
+}

@@ -1,0 +1,36 @@
+// Checks the rules in NOTES.md on many grids, against the model.
+
+import outlines { Outlines }
+
+import ./model { Model }
+import ./samples { Sample }
+
+test "the rules hold for every small grid of two labels" {
+  (width, height) = each((0, 0), (0, 3), (3, 0), (1, 1), (1, 5), (5, 1), (3, 3), (4, 3))
+  samples.each_small(width, height, 2, check_rules)
+}
+
+test "the rules hold for every small grid of three labels" {
+  (width, height) = each((2, 3), (3, 2))
+  samples.each_small(width, height, 3, check_rules)
+}
+
+test "the rules hold for generated grids" (seed: u64) { check_rules(samples.generated(seed)) }
+
+fn check_rules(sample: Sample) {
+  traced = sample.trace()
+  expected = Model(sample)
+  check_regions(sample, traced, expected)
+}
+
+fn check_regions(sample: Sample, traced: Outlines<Int>, expected: Model) {
+  expect traced.regions.size == expected.count
+  for id, region in traced.regions {
+    cells = expected.cells_of(id)
+    expect region.area == cells.size and region.start == cells[0]
+    for cell in cells {
+      expect traced.region_at(cell.x, cell.y) == id
+      expect sample.grid.get(cell.x, cell.y) == region.label
+    }
+  }
+}

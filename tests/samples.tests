@@ -1,0 +1,60 @@
+// Grids for the other tests to trace.
+
+import outlines { Grid, Outlines }
+import random
+
+// Reads a picture that has one character for each cell, and spaces between its rows.
+pub fn picture(rows: Str) -> Grid<Char> {
+  Grid<Char>.from_rows(rows.words().map(row => row.char_list())) catch e { panic("{e}") }
+}
+
+// A grid of small numbers and how to trace it. With no ranks, corners don't connect.
+pub data Sample { grid: Grid<Int>, ranks: List<Int>? }
+
+pub fn Sample.trace(self) -> Outlines<Int> {
+  ranks = @ranks else return outlines.trace(@grid)
+  outlines.trace_connecting_corners(@grid, label => ranks[label])
+}
+
+// Calls check with every grid of this size, with corners apart, tied, and ranked. Other rankings
+// would only repeat these with the labels swapped.
+pub fn each_small<E>(width: Size, height: Size, labels: Size, check: fn(Sample) fails E) fails E {
+  count = width * height
+  for number in 0..labels.pow(count) {
+    grid = grid_of(width, height, List.filled_by(count, at => number / labels.pow(at) % labels))
+    check(Sample { grid, ranks: none })
+    check(Sample { grid, ranks: List.filled(labels, 0) })
+    check(Sample { grid, ranks: List.filled_by(labels, label => label) })
+  }
+}
+
+// Noise alone seldom nests, so this draws boxes inside each other and then scatters noise on them.
+pub fn generated(seed: u64) -> Sample {
+  var rng = random.new(seed)
+  width = 1 + rng.below(14)
+  height = 1 + rng.below(14)
+  labels = 2 + rng.below(3)
+  var cells = List.filled(width * height, 0)
+  var left = 0, top = 0, right = width, bottom = height
+  while left < right and top < bottom {
+    label = rng.below(labels)
+    for y in top..bottom { cells[y * width + left..y * width + right].fill(label) }
+    left += 1 + rng.below(4) / 3
+    top += 1 + rng.below(4) / 3
+    right -= 1
+    bottom -= 1
+  }
+
+  noise_percent = [3, 10, 30, 100][rng.below(4)]
+  for edit cell in cells {
+    if rng.below(100) < noise_percent { cell = rng.below(labels) }
+  }
+
+  var ranks = List<Int>()
+  for _ in 0..labels { ranks.push(rng.below(3)) }
+  Sample { grid: grid_of(width, height, cells), ranks: if rng.below(3) > 0 { ranks } else { none } }
+}
+
+fn grid_of(width: Size, height: Size, take cells: List<Int>) -> Grid<Int> {
+  Grid.new(width, height, cells) catch e { panic("{e}") }
+}

@@ -2,19 +2,26 @@
 
 pub module
 
+import ./src/chains
 import ./src/corners { Link }
 import ./src/geometry
 import ./src/grid
 import ./src/regions
 
+pub type Chain = chains.Chain
+pub type ChainId = chains.ChainId
 pub type Grid<L: Owned> = grid.Grid<L>
 pub type GridError = grid.GridError
 pub type Point = geometry.Point
 pub type Region<L: Owned> = regions.Region<L>
 pub type RegionId = regions.RegionId
 
-// The regions of a grid.
-pub type Outlines<L: Owned> { pub readonly regions: List<Region<L>>, region_ids: Grid<RegionId> }
+// The regions of a grid, and the borders between them.
+pub type Outlines<L: Owned> {
+  pub readonly regions: List<Region<L>>,
+  pub readonly chains: List<Chain>,
+  region_ids: Grid<RegionId>,
+}
 
 // Traces a grid in which cells only connect by their sides.
 pub fn trace<L: Owned + Equal + Copy>(labels: Grid<L>) -> Outlines<L> {
@@ -32,7 +39,7 @@ pub fn trace_connecting_corners<L: Owned + Equal + Copy, Rank: Ordered>(
 
 fn trace_with_links<L: Owned + Equal + Copy>(labels: Grid<L>, links: [Link]) -> Outlines<L> {
   (found, region_ids) = regions.find(labels, links)
-  Outlines { regions: found, region_ids }
+  Outlines { regions: found, chains: chains.follow_cracks(region_ids), region_ids }
 }
 
 // Returns the region of the cell in column x of row y, or none if that's outside the grid.

@@ -35,6 +35,9 @@ pub fn find<L: Owned + Equal + Copy>(
   (regions, grid.with_cells(ids))
 }
 
+// Returns the region that a cell is in, or none if it's outside the grid.
+pub fn region_at(ids: Grid<RegionId>, cell: Point) -> RegionId? { try ids.get(cell.x, cell.y) }
+
 // Returns the id of each cell's region.
 fn region_ids<L: Owned + Equal>(grid: Grid<L>, links: [Link]) -> List<RegionId> {
   // A run is a stretch of one label within a row. Each cell first gets the number of its run.

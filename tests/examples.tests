@@ -1,6 +1,6 @@
 // Small grids whose answers were worked out by hand.
 
-import outlines { Grid, Outlines, Point, trace, trace_connecting_corners }
+import outlines { Chain, Grid, Outlines, Point, trace, trace_connecting_corners }
 
 import ./samples { picture }
 
@@ -43,4 +43,20 @@ test "an empty grid has no regions, however long it is" {
   empty = Grid.new(width, height, List<Int>())
   expect trace(empty).regions.is_empty()
   expect trace_connecting_corners(empty, label => label).regions.is_empty()
+}
+
+fn path(points: [(Int, Int)]) -> List<Point> { points.map(((x, y)) => Point { x, y }) }
+
+test "two halves share one chain, and each has one along the edge" {
+  expect trace(picture("ab ab")).chains == [
+    Chain { points: path([(1, 0), (2, 0), (2, 2), (1, 2)]), length: 4, left: none, right: 1 },
+    Chain { points: path([(1, 2), (1, 0)]), length: 2, left: 0, right: 1 },
+    Chain { points: path([(1, 2), (0, 2), (0, 0), (1, 0)]), length: 4, left: none, right: 0 },
+  ]
+}
+
+test "an island's border is one loop" {
+  chains = trace(picture("... .a. ...")).chains
+  shore = path([(1, 1), (2, 1), (2, 2), (1, 2), (1, 1)])
+  expect chains.size == 2 and chains[1] == Chain { points: shore, length: 4, left: 0, right: 1 }
 }

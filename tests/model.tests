@@ -58,3 +58,60 @@ pub fn Model.region_at(self, x: Int, y: Int) -> Int? { try @region_of.get(Point 
 pub fn Model.cells_of(self, region: Int) -> List<Point> {
   @cells.filter(cell => @region_of.get(cell) == region)
 }
+
+// One side of a cell, as a step from one of its corners to the next.
+pub data Crack { from: Point, to: Point }
+
+pub fn Crack.reversed(self) -> Crack { Crack { from: @to, to: @from } }
+
+// Splits a path of horizontal and vertical lines into single steps.
+pub fn steps(path: [Point]) -> List<Crack> {
+  var cracks = List<Crack>()
+  for at in 1..path.size {
+    var from = path[at - 1]
+    end = path[at]
+    expect (from.x == end.x) != (from.y == end.y)
+    while from != end {
+      to = Point { x: from.x + (end.x - from.x).sign(), y: from.y + (end.y - from.y).sign() }
+      cracks.push(Crack { from, to })
+      from = to
+    }
+  }
+
+  cracks
+}
+
+// Goes clockwise round each cell. For each side that faces another region or the outside, it gives
+// the cell's region and then the other one.
+pub fn Model.cracks(self) -> Map<Crack, (Int, Int?)> {
+  var cracks = Map<Crack, (Int, Int?)>()
+  for cell, region in @region_of {
+    corners = [(0, 0), (1, 0), (1, 1), (0, 1), (0, 0)].map(((dx, dy)) => {
+      Point { x: cell.x + dx, y: cell.y + dy }
+    })
+
+    for side, (dx, dy) in [(0, -1), (1, 0), (0, 1), (-1, 0)] {
+      other = @region_at(cell.x + dx, cell.y + dy)
+      if other != region {
+        cracks[Crack { from: corners[side], to: corners[side + 1] }] = (region, other)
+      }
+    }
+  }
+
+  cracks
+}
+
+// The points where more than two cracks meet.
+pub fn Model.junctions(self) -> Set<Point> {
+  var ends = Map<Point, Set<Point>>(), junctions = Set<Point>()
+  for crack, _ in @cracks() {
+    ends.get_or_insert(crack.from, Set()).add(crack.to)
+    ends.get_or_insert(crack.to, Set()).add(crack.from)
+  }
+
+  for point, others in ends {
+    if others.size > 2 { junctions.add(point) }
+  }
+
+  junctions
+}

@@ -21,6 +21,7 @@ fn check_rules(sample: Sample) {
   traced = sample.trace()
   expected = Model(sample)
   check_regions(sample, traced, expected)
+  check_chains(traced, expected)
 }
 
 fn check_regions(sample: Sample, traced: Outlines<Int>, expected: Model) {
@@ -33,4 +34,32 @@ fn check_regions(sample: Sample, traced: Outlines<Int>, expected: Model) {
       expect sample.grid.get(cell.x, cell.y) == region.label
     }
   }
+}
+
+fn check_chains(traced: Outlines<Int>, expected: Model) {
+  var unclaimed = expected.cracks()
+  junctions = expected.junctions()
+  for chain in traced.chains {
+    steps = model.steps(chain.points)
+    expect chain.length == steps.size and (chain.left else -1) < chain.right
+
+    // Every crack is in exactly one chain, which knows the regions on its two sides.
+    for step in steps {
+      expect unclaimed.swap_remove(step) is some((right, left))
+        and right == chain.right
+        and left == chain.left
+      _ = unclaimed.swap_remove(step.reversed())
+    }
+
+    // A chain ends at junctions and nowhere else, and has no needless points.
+    (first, last) = (steps[0].from, steps[steps.size - 1].to)
+    expect first == last or (junctions.has(first) and junctions.has(last))
+    expect not steps[1..].any(step => junctions.has(step.from))
+    for at in 2..chain.points.size {
+      (before, after) = (chain.points[at - 2], chain.points[at])
+      expect before.x != after.x and before.y != after.y
+    }
+  }
+
+  expect unclaimed.is_empty()
 }

@@ -7,14 +7,18 @@ import ./src/corners { Link }
 import ./src/geometry
 import ./src/grid
 import ./src/regions
+import ./src/rings
 
 pub type Chain = chains.Chain
 pub type ChainId = chains.ChainId
 pub type Grid<L: Owned> = grid.Grid<L>
 pub type GridError = grid.GridError
+pub type Hole = rings.Hole
 pub type Point = geometry.Point
 pub type Region<L: Owned> = regions.Region<L>
 pub type RegionId = regions.RegionId
+pub type Ring = rings.Ring
+pub type Side = rings.Side
 
 // The regions of a grid, and the borders between them.
 pub type Outlines<L: Owned> {
@@ -38,8 +42,10 @@ pub fn trace_connecting_corners<L: Owned + Equal + Copy, Rank: Ordered>(
 }
 
 fn trace_with_links<L: Owned + Equal + Copy>(labels: Grid<L>, links: [Link]) -> Outlines<L> {
-  (found, region_ids) = regions.find(labels, links)
-  Outlines { regions: found, chains: chains.follow_cracks(region_ids), region_ids }
+  var (found, region_ids) = regions.find(labels, links)
+  followed = chains.follow_cracks(region_ids)
+  rings.assemble(edit found, followed, region_ids, links)
+  Outlines { regions: found, chains: followed, region_ids }
 }
 
 // Returns the region of the cell in column x of row y, or none if that's outside the grid.

@@ -25,6 +25,15 @@ internal table Heading.turned_left(self) -> Heading {
   :north => :west
 }
 
+internal fn Heading.turned_right(self) -> Heading { @turned_left().reversed() }
+
+// Returns the way to another point that's in the same row or column.
+internal fn Point.heading_to(self, other: Point) -> Heading {
+  if other.x > @x { return :east }
+  if other.x < @x { return :west }
+  if other.y > @y { :south } else { :north }
+}
+
 internal fn Point.step(self, heading: Heading) -> Point {
   Point { x: @x + heading.dx, y: @y + heading.dy }
 }

@@ -5,6 +5,7 @@ import graph { UnionFind }
 import ./corners { Link }
 import ./geometry { Point }
 import ./grid { Grid }
+import ./rings { Hole, Ring }
 
 // A position in the list of regions, which are in the reading order of their first cells.
 pub type RegionId = Size
@@ -14,6 +15,8 @@ pub data Region<L: Owned> {
   label: L,
   area: Size,    // The number of cells.
   start: Point,  // The first cell in reading order.
+  outer: Ring = [],
+  holes: List<Hole> = [],  // In the reading order of their first cells.
 }
 
 // Returns the regions, and a grid that says which region each cell is in.

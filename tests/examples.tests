@@ -1,6 +1,6 @@
 // Small grids whose answers were worked out by hand.
 
-import outlines { Chain, Grid, Outlines, Point, trace, trace_connecting_corners }
+import outlines { Chain, Grid, Outlines, Point, Side, trace, trace_connecting_corners }
 
 import ./samples { picture }
 
@@ -60,3 +60,19 @@ test "an island's border is one loop" {
   shore = path([(1, 1), (2, 1), (2, 2), (1, 2), (1, 1)])
   expect chains.size == 2 and chains[1] == Chain { points: shore, length: 4, left: 0, right: 1 }
 }
+
+test "an island and the hole that it's in use the two sides of one chain" {
+  [sea, island] = trace(picture("... .a. ...")).regions else panic("there are two regions")
+  expect island.outer == [Side { chain: 1, is_reversed: false }] and island.holes.is_empty()
+  expect sea.holes.map(hole => hole.ring) == [[Side { chain: 1, is_reversed: true }]]
+}
+
+test "a touch at a corner closes a hole, unless another region connects through it" {
+  hook = picture(each("aaa a.a aa.", "aaa a.a .aa", "aa. a.a aaa", ".aa a.a aaa"))
+  expect hole_count(trace(hook)) == 1
+  expect hole_count(trace_connecting_corners(hook, label => label == 'a')) == 1
+  expect hole_count(trace_connecting_corners(hook, _ => 0)) == 1
+  expect hole_count(trace_connecting_corners(hook, label => label == '.')) == 0
+}
+
+fn hole_count(traced: Outlines<Char>) -> Int { traced.regions.sum(region => region.holes.size) }

@@ -1,6 +1,6 @@
 // Checks the rules in NOTES.md on many grids, against the model.
 
-import outlines { Outlines }
+import outlines { Outlines, Point, Side }
 
 import ./model { Model }
 import ./samples { Sample }
@@ -22,6 +22,7 @@ fn check_rules(sample: Sample) {
   expected = Model(sample)
   check_regions(sample, traced, expected)
   check_chains(traced, expected)
+  check_rings(traced)
 }
 
 fn check_regions(sample: Sample, traced: Outlines<Int>, expected: Model) {
@@ -62,4 +63,30 @@ fn check_chains(traced: Outlines<Int>, expected: Model) {
   }
 
   expect unclaimed.is_empty()
+}
+
+fn check_rings(traced: Outlines<Int>) {
+  var unused = Map<Side, Int>()
+  for id, chain in traced.chains {
+    unused[Side { chain: id, is_reversed: false }] = chain.right
+    if chain.left is some(left) { unused[Side { chain: id, is_reversed: true }] = left }
+  }
+
+  // Each side of a chain is used once, by the region on that side, in a ring that joins up.
+  for id, region in traced.regions {
+    for ring in region.holes.map(hole => hole.ring) + [region.outer] {
+      expect not ring.is_empty()
+      for at, side in ring {
+        expect unused.swap_remove(side) == id
+        expect points_of(traced, side).last() == points_of(traced, ring[(at + 1) % ring.size])[0]
+      }
+    }
+  }
+
+  expect unused.is_empty()
+}
+
+fn points_of(traced: Outlines<Int>, side: Side) -> List<Point> {
+  points = traced.chains[side.chain].points
+  if side.is_reversed { points.reversed() } else { points }
 }

@@ -6,15 +6,18 @@ import ./src/chains
 import ./src/corners { Link }
 import ./src/geometry
 import ./src/grid
+import ./src/polygons
 import ./src/regions
 import ./src/rings
 
 pub type Chain = chains.Chain
 pub type ChainId = chains.ChainId
+pub type Contour = polygons.Contour
 pub type Grid<L: Owned> = grid.Grid<L>
 pub type GridError = grid.GridError
 pub type Hole = rings.Hole
 pub type Point = geometry.Point
+pub type Polygon<L: Owned> = polygons.Polygon<L>
 pub type Region<L: Owned> = regions.Region<L>
 pub type RegionId = regions.RegionId
 pub type Ring = rings.Ring
@@ -50,3 +53,16 @@ fn trace_with_links<L: Owned + Equal + Copy>(labels: Grid<L>, links: [Link]) -> 
 
 // Returns the region of the cell in column x of row y, or none if that's outside the grid.
 pub fn Outlines.region_at(self, x: Int, y: Int) -> RegionId? { try @region_ids.get(x, y) }
+
+// Returns a region's polygon. Each contour begins at the leftmost point of its top row, and has a
+// point at each turn and each junction. The outer one runs clockwise, and holes counterclockwise.
+pub fn Outlines.polygon<L: Owned + Copy>(self, region: RegionId) -> Polygon<L> {
+  require region < @regions.size
+
+  polygons.of_region(@regions[region], @chains)
+}
+
+// Returns every region's polygon, in the order of the regions.
+pub fn Outlines.polygons<L: Owned + Copy>(self) -> List<Polygon<L>> {
+  @regions.map(region => polygons.of_region(region, @chains))
+}

@@ -1,6 +1,8 @@
 // Small grids whose answers were worked out by hand.
 
-import outlines { Chain, Grid, Outlines, Point, Side, trace, trace_connecting_corners }
+import outlines {
+  Chain, Contour, Grid, Outlines, Point, Polygon, Side, trace, trace_connecting_corners,
+}
 
 import ./samples { picture }
 
@@ -76,3 +78,30 @@ test "a touch at a corner closes a hole, unless another region connects through 
 }
 
 fn hole_count(traced: Outlines<Char>) -> Int { traced.regions.sum(region => region.holes.size) }
+
+test "a polygon runs clockwise, and its hole counterclockwise" {
+  polygon = trace(picture("aaa a.a aaa")).polygon(0)
+  expect polygon.outer == path([(0, 0), (3, 0), (3, 3), (0, 3)])
+  expect polygon.holes == [path([(1, 1), (1, 2), (2, 2), (2, 1)])]
+  expect polygon.label == 'a' and polygon.area() == 8
+}
+
+test "a polygon keeps a junction on a straight edge" {
+  expect trace(picture("aa bc")).polygon(0).outer == path([(0, 0), (2, 0), (2, 1), (1, 1), (0, 1)])
+}
+
+test "cells that connect by a corner have one contour, which passes that corner twice" {
+  polygon = trace_connecting_corners(picture("a. .a"), label => label == 'a').polygon(0)
+  expect polygon.outer == path([(0, 0), (1, 0), (1, 1), (2, 1), (2, 2), (1, 2), (1, 1), (0, 1)])
+}
+
+test "a contour can't have a slanted edge, even the one that closes it" {
+  expect Contour.of(path([(0, 0), (1, 1), (0, 1)])) is none
+  expect Contour.of(path([(0, 0), (1, 0), (1, 1)])) is none
+}
+
+test "an area doesn't depend on the way round, or on how far off the polygon is" {
+  far = 1 << 62
+  square = path([(far, far), (far + 3, far), (far + 3, far + 3), (far, far + 3)])
+  expect Polygon { label: 0, outer: each(square, square.reversed()) }.area() == 9
+}

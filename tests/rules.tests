@@ -23,6 +23,7 @@ fn check_rules(sample: Sample) {
   check_regions(sample, traced, expected)
   check_chains(traced, expected)
   check_rings(traced)
+  check_polygons(sample, traced, expected)
 }
 
 fn check_regions(sample: Sample, traced: Outlines<Int>, expected: Model) {
@@ -89,4 +90,29 @@ fn check_rings(traced: Outlines<Int>) {
 fn points_of(traced: Outlines<Int>, side: Side) -> List<Point> {
   points = traced.chains[side.chain].points
   if side.is_reversed { points.reversed() } else { points }
+}
+
+fn check_polygons(sample: Sample, traced: Outlines<Int>, expected: Model) {
+  var unclaimed = expected.cracks()
+  for id, polygon in traced.polygons() {
+    cells = expected.cells_of(id)
+    expect polygon == traced.polygon(id) and polygon.label == traced.regions[id].label
+    expect polygon.area() == cells.size and polygon.outer[0] == cells[0]
+    expect polygon.holes.map(hole => (hole[0].y, hole[0].x)).is_sorted()
+
+    for contour in polygon.holes + [polygon.outer] {
+      // The contours have each of the region's cracks once, with the region on the right.
+      steps = model.steps(contour + [contour[0]])
+      for step in steps {
+        expect unclaimed.swap_remove(step) is some((right, _)) and right == id
+      }
+
+      // Map formats refuse a ring that touches itself. Only a connected corner may cause that.
+      if sample.ranks is none {
+        expect Set.of(steps.map(step => step.from)).size == steps.size
+      }
+    }
+  }
+
+  expect unclaimed.is_empty()
 }

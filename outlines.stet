@@ -6,6 +6,7 @@ import ./src/chains
 import ./src/corners { Link }
 import ./src/geometry
 import ./src/grid
+import ./src/painting
 import ./src/polygons
 import ./src/regions
 import ./src/rings
@@ -16,6 +17,7 @@ pub type Contour = polygons.Contour
 pub type Grid<L: Owned> = grid.Grid<L>
 pub type GridError = grid.GridError
 pub type Hole = rings.Hole
+pub type PaintError = painting.PaintError
 pub type Point = geometry.Point
 pub type Polygon<L: Owned> = polygons.Polygon<L>
 pub type Region<L: Owned> = regions.Region<L>
@@ -65,4 +67,16 @@ pub fn Outlines.polygon<L: Owned + Copy>(self, region: RegionId) -> Polygon<L> {
 // Returns every region's polygon, in the order of the regions.
 pub fn Outlines.polygons<L: Owned + Copy>(self) -> List<Polygon<L>> {
   @regions.map(region => polygons.of_region(region, @chains))
+}
+
+// Paints polygons into a new grid. A polygon covers the cells that are inside an odd number of its
+// contours, whichever way round they run. The order of the polygons doesn't matter, since it fails
+// if two cover one cell. It also fails if none covers a cell, unless you give a background.
+pub fn paint<L: Owned + Copy>(
+  shapes: [Polygon<L>],
+  width: Size,
+  height: Size,
+  background: L? = none,
+) -> Grid<L> fails PaintError {
+  painting.paint(shapes, width, height, background)
 }

@@ -4,7 +4,7 @@ import outlines {
   Chain, Contour, Grid, Outlines, Point, Polygon, Side, trace, trace_connecting_corners,
 }
 
-import ./samples { picture }
+import ./samples { path, picture }
 
 fn areas(traced: Outlines<Char>) -> List<(Char, Int)> {
   traced.regions.map(region => (region.label, Int(region.area)))
@@ -46,8 +46,6 @@ test "an empty grid has no regions, however long it is" {
   expect trace(empty).regions.is_empty()
   expect trace_connecting_corners(empty, label => label).regions.is_empty()
 }
-
-fn path(points: [(Int, Int)]) -> List<Point> { points.map(((x, y)) => Point { x, y }) }
 
 test "two halves share one chain, and each has one along the edge" {
   expect trace(picture("ab ab")).chains == [

@@ -24,6 +24,7 @@ fn check_rules(sample: Sample) {
   check_chains(traced, expected)
   check_rings(traced)
   check_polygons(sample, traced, expected)
+  expect outlines.paint(traced.polygons(), expected.width, expected.height) == sample.grid
 }
 
 fn check_regions(sample: Sample, traced: Outlines<Int>, expected: Model) {

@@ -1,12 +1,14 @@
 // Grids for the other tests to trace.
 
-import outlines { Grid, Outlines }
+import outlines { Grid, Outlines, Point }
 import random
 
 // Reads a picture that has one character for each cell, and spaces between its rows.
 pub fn picture(rows: Str) -> Grid<Char> {
   Grid<Char>.from_rows(rows.words().map(row => row.char_list())) catch e { panic("{e}") }
 }
+
+pub fn path(points: [(Int, Int)]) -> List<Point> { points.map(((x, y)) => Point { x, y }) }
 
 // A grid of small numbers and how to trace it. With no ranks, corners don't connect.
 pub data Sample { grid: Grid<Int>, ranks: List<Int>? }

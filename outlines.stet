@@ -6,6 +6,7 @@ import ./src/chains
 import ./src/corners { Link }
 import ./src/geometry
 import ./src/grid
+import ./src/nesting
 import ./src/painting
 import ./src/polygons
 import ./src/regions
@@ -50,11 +51,29 @@ fn trace_with_links<L: Owned + Equal + Copy>(labels: Grid<L>, links: [Link]) -> 
   var (found, region_ids) = regions.find(labels, links)
   followed = chains.follow_cracks(region_ids)
   rings.assemble(edit found, followed, region_ids, links)
+  nesting.nest(edit found, followed)
   Outlines { regions: found, chains: followed, region_ids }
 }
 
 // Returns the region of the cell in column x of row y, or none if that's outside the grid.
 pub fn Outlines.region_at(self, x: Int, y: Int) -> RegionId? { try @region_ids.get(x, y) }
+
+// Returns the regions that nothing surrounds, in order of id.
+pub fn Outlines.roots(self) -> List<RegionId> {
+  var roots = List<RegionId>()
+  for id, region in @regions {
+    if region.parent is none { roots.push(id) }
+  }
+
+  roots
+}
+
+// Returns the regions whose parent this one is, in order of id.
+pub fn Outlines.children(self, region: RegionId) -> List<RegionId> {
+  require region < @regions.size
+
+  @regions[region].holes.flat_map(hole => hole.regions).sorted()
+}
 
 // Returns a region's polygon. Each contour begins at the leftmost point of its top row, and has a
 // point at each turn and each junction. The outer one runs clockwise, and holes counterclockwise.

@@ -16,7 +16,8 @@ pub data Region<L: Owned> {
   area: Size,    // The number of cells.
   start: Point,  // The first cell in reading order.
   outer: Ring = [],
-  holes: List<Hole> = [],  // In the reading order of their first cells.
+  holes: List<Hole> = [],    // In the reading order of their first cells.
+  parent: RegionId? = none,  // The innermost region that has this one in a hole.
 }
 
 // Returns the regions, and a grid that says which region each cell is in.

@@ -14,7 +14,8 @@ pub data Side { chain: ChainId, is_reversed: Bool }
 // counterclockwise.
 pub type Ring = List<Side>
 
-pub data Hole { ring: Ring }
+// The regions are those that are directly inside it, in order of id. Each may hold others.
+pub data Hole { ring: Ring, regions: List<RegionId> = [] }
 
 // Returns the other side of the same chain.
 pub fn Side.opposite(self) -> Side { Side { chain: @chain, is_reversed: not @is_reversed } }

@@ -103,3 +103,27 @@ test "an area doesn't depend on the way round, or on how far off the polygon is"
   square = path([(far, far), (far + 3, far), (far + 3, far + 3), (far, far + 3)])
   expect Polygon { label: 0, outer: each(square, square.reversed()) }.area() == 9
 }
+
+test "a pond on an island in a lake is three levels down" {
+  traced = trace(picture("....... .~~~~~. .~aaa~. .~a~a~. .~aaa~. .~~~~~. ......."))
+  expect traced.regions.map(region => region.parent) == [none, 0, 1, 2]
+  expect traced.roots() == [0] and traced.children(1) == [2] and traced.children(3).is_empty()
+}
+
+test "regions that share a hole have one parent, even one that doesn't touch it" {
+  traced = trace(picture("....... .aaa.d. .acb... .bbb... ......."))
+  expect traced.regions.map(region => region.label) == ['.', 'a', 'd', 'c', 'b']
+  expect traced.regions[0].holes.map(hole => hole.regions) == [[1, 3, 4], [2]]
+  expect traced.children(0) == [1, 2, 3, 4]
+}
+
+test "a diamond surrounds its middle only if its corners connect" {
+  diamond = picture(".a. a.a .a.")
+  expect trace(diamond).roots().size == 9
+  connected = trace_connecting_corners(diamond, label => label == 'a')
+  expect connected.regions[3].start == Point { x: 1, y: 1 } and connected.regions[3].parent == 1
+}
+
+test "the edge of the grid doesn't close a hole" {
+  expect trace(picture("a.a aaa")).roots() == [0, 1]
+}

@@ -115,3 +115,30 @@ pub fn Model.junctions(self) -> Set<Point> {
 
   junctions
 }
+
+// For each region, the one that cuts it off from the outside and that cuts off the fewest others.
+pub fn Model.parents(self) -> List<Int?> {
+  borders = Set.of(@cracks().values())
+  inside = List.filled_by(@count, wall => cut_off_by(wall, borders, @count))
+  regions = List.filled_by(@count, region => region)
+  regions.map(region => {
+    walls = regions.filter(wall => inside[wall].has(region))
+    try walls.min_by(wall => inside[wall].size)
+  })
+}
+
+// The regions that you can't reach from the outside, going from neighbor to neighbor, unless you
+// pass through the wall.
+fn cut_off_by(wall: Int, borders: Set<(Int, Int?)>, count: Int) -> Set<Int> {
+  var unreached = Set.of(List.filled_by(count, region => region))
+  _ = unreached.swap_remove(wall)
+  loop {
+    before = unreached.size
+    for (region, from) in borders {
+      is_open = if from is some(other) { other != wall and not unreached.has(other) } else { true }
+      if is_open { _ = unreached.swap_remove(region) }
+    }
+
+    if unreached.size == before { return unreached }
+  }
+}

@@ -1,6 +1,6 @@
 // Checks the rules in NOTES.md on many grids, against the model.
 
-import outlines { Outlines, Point, Side }
+import outlines { Outlines, Point, Polygon, Side }
 
 import ./model { Model }
 import ./samples { Sample }
@@ -24,6 +24,7 @@ fn check_rules(sample: Sample) {
   check_chains(traced, expected)
   check_rings(traced)
   check_polygons(sample, traced, expected)
+  check_nesting(traced, expected)
   expect outlines.paint(traced.polygons(), expected.width, expected.height) == sample.grid
 }
 
@@ -116,4 +117,23 @@ fn check_polygons(sample: Sample, traced: Outlines<Int>, expected: Model) {
   }
 
   expect unclaimed.is_empty()
+}
+
+fn check_nesting(traced: Outlines<Int>, expected: Model) {
+  parents = expected.parents()
+  ids = List.filled_by(expected.count, id => Size(id))
+  expect traced.roots() == ids.filter(id => parents[id] is none)
+  for id, region in traced.regions {
+    expect region.parent == parents[id]
+    expect traced.children(id) == ids.filter(child => parents[child] == id)
+
+    // Each child is listed in the hole that its cells are in.
+    for index, contour in traced.polygon(id).holes {
+      filled = [Polygon { label: true, outer: contour }]
+      mask = outlines.paint(filled, expected.width, expected.height, background: false)
+      expect region.holes[index].regions == traced.children(id).filter(child => {
+        expected.cells_of(child).all(cell => mask.get(cell.x, cell.y) == true)
+      })
+    }
+  }
 }

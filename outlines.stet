@@ -2,6 +2,7 @@
 
 pub module
 
+import ./src/borders
 import ./src/chains
 import ./src/corners { Link }
 import ./src/geometry
@@ -12,6 +13,7 @@ import ./src/polygons
 import ./src/regions
 import ./src/rings
 
+pub type Border = borders.Border
 pub type Chain = chains.Chain
 pub type ChainId = chains.ChainId
 pub type Contour = polygons.Contour
@@ -30,6 +32,7 @@ pub type Side = rings.Side
 pub type Outlines<L: Owned> {
   pub readonly regions: List<Region<L>>,
   pub readonly chains: List<Chain>,
+  pub readonly borders: List<Border>,  // One for each pair of neighbors, in order of their ids.
   region_ids: Grid<RegionId>,
 }
 
@@ -52,7 +55,7 @@ fn trace_with_links<L: Owned + Equal + Copy>(labels: Grid<L>, links: [Link]) -> 
   followed = chains.follow_cracks(region_ids)
   rings.assemble(edit found, followed, region_ids, links)
   nesting.nest(edit found, followed)
-  Outlines { regions: found, chains: followed, region_ids }
+  Outlines { regions: found, borders: borders.measure(followed), chains: followed, region_ids }
 }
 
 // Returns the region of the cell in column x of row y, or none if that's outside the grid.
@@ -73,6 +76,13 @@ pub fn Outlines.children(self, region: RegionId) -> List<RegionId> {
   require region < @regions.size
 
   @regions[region].holes.flat_map(hole => hole.regions).sorted()
+}
+
+// Returns the number of cell sides between two regions. It's 0 if they only touch at a corner.
+pub fn Outlines.shared_length(self, a: RegionId, b: RegionId) -> Size {
+  require a < @regions.size, b < @regions.size
+
+  borders.length_between(@borders, a, b)
 }
 
 // Returns a region's polygon. Each contour begins at the leftmost point of its top row, and has a

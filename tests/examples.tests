@@ -1,7 +1,7 @@
 // Small grids whose answers were worked out by hand.
 
 import outlines {
-  Chain, Contour, Grid, Outlines, Point, Polygon, Side, trace, trace_connecting_corners,
+  Border, Chain, Contour, Grid, Outlines, Point, Polygon, Side, trace, trace_connecting_corners,
 }
 
 import ./samples { path, picture }
@@ -126,4 +126,19 @@ test "a diamond surrounds its middle only if its corners connect" {
 
 test "the edge of the grid doesn't close a hole" {
   expect trace(picture("a.a aaa")).roots() == [0, 1]
+}
+
+test "a border that's in several chains is added up" {
+  expect trace(picture("aaaa abca abba")).borders == [
+    Border { first: 0, second: 1, length: 4 },
+    Border { first: 0, second: 2, length: 2 },
+    Border { first: 1, second: 2, length: 2 },
+  ]
+
+  traced = trace(picture("aaa bcb bbb"))
+  expect traced.shared_length(0, 1) == 2 and traced.shared_length(1, 0) == 2
+}
+
+test "regions that only touch at a corner share no border" {
+  expect trace(picture("ab cd")).shared_length(0, 3) == 0
 }

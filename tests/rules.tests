@@ -1,6 +1,6 @@
 // Checks the rules in NOTES.md on many grids, against the model.
 
-import outlines { Outlines, Point, Polygon, Side }
+import outlines { Border, Outlines, Point, Polygon, Side }
 
 import ./model { Model }
 import ./samples { Sample }
@@ -25,6 +25,7 @@ fn check_rules(sample: Sample) {
   check_rings(traced)
   check_polygons(sample, traced, expected)
   check_nesting(traced, expected)
+  check_borders(traced, expected)
   expect outlines.paint(traced.polygons(), expected.width, expected.height) == sample.grid
 }
 
@@ -136,4 +137,18 @@ fn check_nesting(traced: Outlines<Int>, expected: Model) {
       })
     }
   }
+}
+
+fn check_borders(traced: Outlines<Int>, expected: Model) {
+  var sides = Map<(Int, Int?), Int>(), borders = List<Border>()
+  for _, pair in expected.cracks() { sides.increment(pair) }
+  for first in 0..expected.count {
+    for second in 0..expected.count {
+      length = sides.get((first, second)) else 0
+      expect traced.shared_length(first, second) == length
+      if first < second and length > 0 { borders.push(Border { first, second, length }) }
+    }
+  }
+
+  expect traced.borders == borders
 }

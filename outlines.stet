@@ -51,6 +51,8 @@ pub fn trace_connecting_corners<L: Owned + Equal + Copy, Rank: Ordered>(
 }
 
 fn trace_with_links<L: Owned + Equal + Copy>(labels: Grid<L>, links: [Link]) -> Outlines<L> {
+  proved require corners.links_only_equals(labels, links)
+
   var (found, region_ids) = regions.find(labels, links)
   followed = chains.follow_cracks(region_ids)
   rings.assemble(edit found, followed, region_ids, links)

@@ -46,12 +46,18 @@ pub fn ranked<L: Owned + Equal, Rank: Ordered>(
   grid: Grid<L>,
   rank: pure fn(L) -> Rank,
 ) -> List<Link> {
+  claim links_only_equals(grid, result)
+
   var links = apart(grid)
   if links.is_empty() { return links }
 
   cells = grid.cells
   for y in 1..grid.height {
+    invariant links_only_equals(grid, links)
+
     for x in 1..grid.width {
+      invariant links_only_equals(grid, links)
+
       at = y * grid.width + x
       above = at - grid.width
       links[at] = link(cells[above - 1], cells[above], cells[at - 1], cells[at], rank)
@@ -62,4 +68,20 @@ pub fn ranked<L: Owned + Equal, Rank: Ordered>(
 }
 
 // The same, for a grid whose cells only connect by their sides.
-pub fn apart<L: Owned>(grid: Grid<L>) -> List<Link> { List.filled(grid.cells.size, Link.unlinked) }
+pub fn apart<L: Owned + Equal>(grid: Grid<L>) -> List<Link> {
+  claim links_only_equals(grid, result)
+
+  List.filled(grid.cells.size, Link.unlinked)
+}
+
+// Each cell has a link, and the two cells that it connects have the same label.
+pub spec fn links_only_equals<L: Owned + Equal>(grid: Grid<L>, links: [Link]) -> Bool {
+  links.size == grid.cells.size and every at, link in links {
+    above = at - grid.width
+    match link {
+      :unlinked => true
+      :falling => above > 0 and grid.cells[above - 1] == grid.cells[at]
+      :rising => above > 0 and grid.cells[above] == grid.cells[at - 1]
+    }
+  }
+}

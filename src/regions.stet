@@ -25,9 +25,27 @@ pub fn find<L: Owned + Equal + Copy>(
   grid: Grid<L>,
   links: [Link],
 ) -> (List<Region<L>>, Grid<RegionId>) {
+  proved require corners.links_only_equals(grid, links)
+  claim describes(result.0, result.1, grid)
+  claim keeps_together(result.1.cells, grid, links)
+
   var ids = region_ids(grid, links)
   var regions = List<Region<L>>()
   for at, id in ids {
+    invariant every cell in 0..at {
+      ids[cell] < regions.size and regions[ids[cell]].label == grid.cells[cell]
+    }
+
+    invariant every other, region in regions {
+      region.area == ids[..at].count_of(other) and region.area > 0
+    }
+
+    invariant every other, region in regions {
+      every cell, its in ids {
+        if its == other { region.label == grid.cells[cell] }
+      }
+    }
+
     if id == regions.size {
       start = Point { x: at % grid.width, y: at / grid.width }
       regions.push(Region { label: grid.cells[at], area: 0, start })
@@ -44,41 +62,101 @@ pub fn region_at(ids: Grid<RegionId>, cell: Point) -> RegionId? { try ids.get(ce
 
 // Returns the id of each cell's region.
 fn region_ids<L: Owned + Equal>(grid: Grid<L>, links: [Link]) -> List<RegionId> {
-  // A run is a stretch of one label within a row. Each cell first gets the number of its run.
-  var ids = List<Size>(), runs = UnionFind.new(), run_count: Size = 0, x: Size = 0
-  cells = grid.cells
-  for at, label in cells {
-    starts_run = x == 0 or cells[at - 1] != label
-    if starts_run { run_count += 1 }
-    ids.push(run_count - 1)
+  proved require corners.links_only_equals(grid, links)
+  claim result.size == grid.cells.size
+  claim never_mixes(result, grid.cells)
+  claim keeps_together(result, grid, links)
 
-    if at >= grid.width {
-      above = at - grid.width
-
-      // Two runs only need joining in the first column that they share.
-      if cells[above] == label and (starts_run or ids[above - 1] != ids[above]) {
-        _ = runs.union(ids[above], ids[at])
-      }
-
-      match links[at] {
-        :unlinked => {}
-        :falling => _ = runs.union(ids[above - 1], ids[at])
-        :rising => _ = runs.union(ids[above], ids[at - 1])
-      }
+  var ids = number_runs(grid)
+  last_run = ids.last() else return ids
+  id_of_run = number_sets(join_runs(grid, links, ids).labels(last_run + 1))
+  spec runs = ids
+  for at in 0..ids.size {
+    invariant ids.size == runs.size
+    invariant every cell in 0..ids.size {
+      ids[cell] == if cell < at { id_of_run[runs[cell]] } else { runs[cell] }
     }
 
+    ids[at] = id_of_run[ids[at]]
+  }
+
+  ids
+}
+
+// Returns the number of each cell's run, which is a stretch of one label within a row.
+fn number_runs<L: Owned + Equal>(grid: Grid<L>) -> List<Size> {
+  claim result.size == grid.cells.size
+  claim every run in result { run <= result[result.size - 1] }
+  claim never_mixes(result, grid.cells)
+  claim every at in 1..result.size {
+    if at % grid.width > 0 and grid.cells[at - 1] == grid.cells[at] { result[at - 1] == result[at] }
+  }
+
+  var runs = List<Size>(), count: Size = 0, x: Size = 0
+  for at, label in grid.cells {
+    invariant runs.size == at
+    invariant grid.width > 0 and x == at % grid.width or grid.cells.size == 0
+    invariant at == 0 or runs[at - 1] == count - 1
+    invariant every run in runs { run < count }
+    invariant never_mixes(runs, grid.cells)
+    invariant every c in 1..at {
+      if c % grid.width > 0 and grid.cells[c - 1] == grid.cells[c] { runs[c - 1] == runs[c] }
+    }
+
+    if x == 0 or grid.cells[at - 1] != label { count += 1 }
+    runs.push(count - 1)
     x = if x + 1 == grid.width { 0 } else { x + 1 }
   }
 
-  id_of_run = number_sets(runs.labels(run_count))
-  for edit id in ids { id = id_of_run[id] }
-  ids
+  runs
+}
+
+// Puts each run in one set with those that it connects to in the row above.
+fn join_runs<L: Owned + Equal>(grid: Grid<L>, links: [Link], runs: [Size]) -> UnionFind {
+  proved require corners.links_only_equals(grid, links)
+  proved require runs.size == grid.cells.size and never_mixes(runs, grid.cells)
+  claim sets_never_mix(result, runs, grid.cells)
+  claim every at in grid.width..runs.size { is_joined_upward(result, runs, grid, links, at) }
+
+  var sets = UnionFind.new()
+  for at in grid.width..runs.size {
+    invariant sets_never_mix(sets, runs, grid.cells)
+    invariant every done in grid.width..at { is_joined_upward(sets, runs, grid, links, done) }
+
+    above = at - grid.width
+
+    // Two runs only need joining in the first column that they share.
+    was_joined = above > 0 and runs[above - 1] == runs[above] and runs[at - 1] == runs[at]
+    if grid.cells[above] == grid.cells[at] and not was_joined {
+      _ = sets.union(runs[above], runs[at])
+    }
+
+    match links[at] {
+      :unlinked => {}
+      :falling => _ = sets.union(runs[above - 1], runs[at])
+      :rising => _ = sets.union(runs[above], runs[at - 1])
+    }
+  }
+
+  sets
 }
 
 // Given the smallest member of each number's set, numbers the sets from 0 in order of appearance.
 fn number_sets(smallest: [Size]) -> List<Size> {
+  proved require every member, root in smallest { root <= member and smallest[root] == root }
+  claim result.size == smallest.size
+  claim every a in 0..result.size {
+    every b in 0..result.size { (result[a] == result[b]) == (smallest[a] == smallest[b]) }
+  }
+
   var numbers = List<Size>(), count: Size = 0
   for member, root in smallest {
+    invariant numbers.size == member
+    invariant every number in numbers { number < count }
+    invariant every a in 0..member {
+      every b in 0..member { (numbers[a] == numbers[b]) == (smallest[a] == smallest[b]) }
+    }
+
     if root == member {
       numbers.push(count)
       count += 1
@@ -88,4 +166,64 @@ fn number_sets(smallest: [Size]) -> List<Size> {
   }
 
   numbers
+}
+
+// Each cell is in a region that has its label, and each region's area is its number of cells.
+pub spec fn describes<L: Owned + Equal>(
+  regions: [Region<L>],
+  ids: Grid<RegionId>,
+  grid: Grid<L>,
+) -> Bool {
+  ids.width == grid.width
+    and ids.height == grid.height
+    and ids.cells.size == grid.cells.size
+    and (every at, id in ids.cells { id < regions.size and regions[id].label == grid.cells[at] })
+    and every id, region in regions { region.area > 0 and region.area == ids.cells.count_of(id) }
+}
+
+// Equal cells that share a side have the same id, and so do those that a corner links.
+pub spec fn keeps_together<L: Owned + Equal>(ids: [Size], grid: Grid<L>, links: [Link]) -> Bool {
+  (every at in 1..ids.size {
+    if at % grid.width > 0 and grid.cells[at - 1] == grid.cells[at] { ids[at - 1] == ids[at] }
+  })
+    and every at in grid.width..ids.size {
+      above = at - grid.width
+      (grid.cells[above] != grid.cells[at] or ids[above] == ids[at])
+        and (links[at] is not :falling or ids[above - 1] == ids[at])
+        and (links[at] is not :rising or ids[above] == ids[at - 1])
+    }
+}
+
+// Cells that have the same number have the same label.
+spec fn never_mixes<L: Owned + Equal>(numbers: [Size], cells: [L]) -> Bool {
+  every a in 0..numbers.size {
+    every b in 0..numbers.size {
+      if numbers[a] == numbers[b] { cells[a] == cells[b] }
+    }
+  }
+}
+
+spec fn same_set(sets: UnionFind, a: Int, b: Int) -> Bool {
+  sets.smallest_in_set(a) == sets.smallest_in_set(b)
+}
+
+spec fn sets_never_mix<L: Owned + Equal>(sets: UnionFind, runs: [Size], cells: [L]) -> Bool {
+  every a in 0..runs.size {
+    every b in 0..runs.size {
+      if same_set(sets, runs[a], runs[b]) { cells[a] == cells[b] }
+    }
+  }
+}
+
+spec fn is_joined_upward<L: Owned + Equal>(
+  sets: UnionFind,
+  runs: [Size],
+  grid: Grid<L>,
+  links: [Link],
+  at: Int,
+) -> Bool {
+  above = at - grid.width
+  (grid.cells[above] != grid.cells[at] or same_set(sets, runs[above], runs[at]))
+    and (links[at] is not :falling or same_set(sets, runs[above - 1], runs[at]))
+    and (links[at] is not :rising or same_set(sets, runs[above], runs[at - 1]))
 }

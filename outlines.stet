@@ -38,6 +38,8 @@ pub type Outlines<L: Owned> {
 
 // Traces a grid in which cells only connect by their sides.
 pub fn trace<L: Owned + Equal + Copy>(labels: Grid<L>) -> Outlines<L> {
+  claim result.has_regions_of(labels, corners.apart(labels))
+
   trace_with_links(labels, corners.apart(labels))
 }
 
@@ -47,11 +49,14 @@ pub fn trace_connecting_corners<L: Owned + Equal + Copy, Rank: Ordered>(
   labels: Grid<L>,
   rank: pure fn(L) -> Rank,
 ) -> Outlines<L> {
+  claim result.has_regions_of(labels, corners.ranked(labels, rank))
+
   trace_with_links(labels, corners.ranked(labels, rank))
 }
 
 fn trace_with_links<L: Owned + Equal + Copy>(labels: Grid<L>, links: [Link]) -> Outlines<L> {
   proved require corners.links_only_equals(labels, links)
+  claim result.has_regions_of(labels, links)
 
   var (found, region_ids) = regions.find(labels, links)
   followed = chains.follow_cracks(region_ids)
@@ -61,7 +66,16 @@ fn trace_with_links<L: Owned + Equal + Copy>(labels: Grid<L>, links: [Link]) -> 
 }
 
 // Returns the region of the cell in column x of row y, or none if that's outside the grid.
-pub fn Outlines.region_at(self, x: Int, y: Int) -> RegionId? { try @region_ids.get(x, y) }
+pub fn Outlines.region_at(self, x: Int, y: Int) -> RegionId? {
+  spec ids = @region_ids
+  claim if 0 <= x < ids.width and 0 <= y < ids.height {
+    result == ids.cells[y * ids.width + x]
+  } else {
+    result is none
+  }
+
+  try @region_ids.get(x, y)
+}
 
 // Returns the regions that nothing surrounds, in order of id.
 pub fn Outlines.roots(self) -> List<RegionId> {
@@ -110,4 +124,9 @@ pub fn paint<L: Owned + Copy>(
   background: L? = none,
 ) -> Grid<L> fails PaintError {
   painting.paint(shapes, width, height, background)
+}
+
+spec fn Outlines.has_regions_of<L: Owned + Equal>(self, labels: Grid<L>, links: [Link]) -> Bool {
+  regions.describes(@regions, @region_ids, labels)
+    and regions.is_finest_grouping(@region_ids.cells, labels, links)
 }

@@ -47,21 +47,25 @@ pub fn ranked<L: Owned + Equal, Rank: Ordered>(
   rank: pure fn(L) -> Rank,
 ) -> List<Link> {
   claim links_only_equals(grid, result)
+  claim every at in 0..result.size { result[at] == link_at(grid, at, rank) }
 
-  var links = apart(grid)
-  if links.is_empty() { return links }
-
+  var links = List<Link>(), x: Size = 0
   cells = grid.cells
-  for y in 1..grid.height {
-    invariant links_only_equals(grid, links)
+  for at, label in cells {
+    invariant links.size == at
+    invariant cells.is_empty() or x == at % grid.width
+    invariant every done in 0..at { links[done] == link_at(grid, done, rank) }
 
-    for x in 1..grid.width {
-      invariant links_only_equals(grid, links)
-
-      at = y * grid.width + x
-      above = at - grid.width
-      links[at] = link(cells[above - 1], cells[above], cells[at - 1], cells[at], rank)
-    }
+    above = at - grid.width
+    is_on_edge = x == 0 or above < 0
+    links.push(
+      if is_on_edge {
+        :unlinked
+      } else {
+        link(cells[above - 1], cells[above], cells[at - 1], label, rank)
+      }
+    )
+    x = if x + 1 == grid.width { 0 } else { x + 1 }
   }
 
   links
@@ -69,7 +73,7 @@ pub fn ranked<L: Owned + Equal, Rank: Ordered>(
 
 // The same, for a grid whose cells only connect by their sides.
 pub fn apart<L: Owned + Equal>(grid: Grid<L>) -> List<Link> {
-  claim links_only_equals(grid, result)
+  claim links_only_equals(grid, result) and result.all(link => link is :unlinked)
 
   List.filled(grid.cells.size, Link.unlinked)
 }
@@ -84,4 +88,14 @@ pub spec fn links_only_equals<L: Owned + Equal>(grid: Grid<L>, links: [Link]) ->
       :rising => above > 0 and grid.cells[above] == grid.cells[at - 1]
     }
   }
+}
+
+spec fn link_at<L: Owned + Equal, Rank: Ordered>(
+  grid: Grid<L>,
+  at: Int,
+  rank: pure fn(L) -> Rank,
+) -> Link {
+  if at < grid.width or at % grid.width == 0 { return :unlinked }
+  cells = grid.cells
+  link(cells[at - grid.width - 1], cells[at - grid.width], cells[at - 1], cells[at], rank)
 }

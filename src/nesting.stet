@@ -1,13 +1,15 @@
 // Works out which regions surround which.
 
 import ./chains { Chain }
-import ./regions { Region, RegionId }
+import ./regions { Region, RegionId, have_same_cells }
 
 // One of a region's holes.
 type Enclosure { region: RegionId, hole: Size }
 
 // Sets each region's parent, and lists it in the parent's hole. The rings must be assembled.
 pub fn nest<L: Owned>(edit regions: [Region<L>], chains: [Chain]) {
+  claim have_same_cells(regions, old regions)
+
   // Two regions can't each be in a hole of the other, so a chain borders one hole at most.
   var hole_of_chain = List<Enclosure?>.filled(chains.size, none)
   for id, region in regions {
@@ -22,6 +24,8 @@ pub fn nest<L: Owned>(edit regions: [Region<L>], chains: [Chain]) {
   // two are side by side in the same place.
   var enclosures = List<Enclosure?>()
   for id in 0..regions.size {
+    invariant have_same_cells(regions, old regions)
+
     top = regions[id].outer[0]
     above = top.opposite().region(chains)
     enclosure = hole_of_chain[top.chain]

@@ -27,7 +27,7 @@ pub fn find<L: Owned + Equal + Copy>(
 ) -> (List<Region<L>>, Grid<RegionId>) {
   proved require corners.links_only_equals(grid, links)
   claim describes(result.0, result.1, grid)
-  claim keeps_together(result.1.cells, grid, links)
+  claim is_finest_grouping(result.1.cells, grid, links)
 
   var ids = region_ids(grid, links)
   var regions = List<Region<L>>()
@@ -65,7 +65,7 @@ fn region_ids<L: Owned + Equal>(grid: Grid<L>, links: [Link]) -> List<RegionId> 
   proved require corners.links_only_equals(grid, links)
   claim result.size == grid.cells.size
   claim never_mixes(result, grid.cells)
-  claim keeps_together(result, grid, links)
+  claim is_finest_grouping(result, grid, links)
 
   var ids = number_runs(grid)
   last_run = ids.last() else return ids
@@ -88,9 +88,11 @@ fn number_runs<L: Owned + Equal>(grid: Grid<L>) -> List<Size> {
   claim result.size == grid.cells.size
   claim every run in result { run <= result[result.size - 1] }
   claim never_mixes(result, grid.cells)
-  claim every at in 1..result.size {
-    if at % grid.width > 0 and grid.cells[at - 1] == grid.cells[at] { result[at - 1] == result[at] }
+  claim every other: List<Size> {
+    if keeps_rows_together(other, grid) { never_mixes(result, other) }
   }
+
+  claim keeps_rows_together(result, grid)
 
   var runs = List<Size>(), count: Size = 0, x: Size = 0
   for at, label in grid.cells {
@@ -99,6 +101,10 @@ fn number_runs<L: Owned + Equal>(grid: Grid<L>) -> List<Size> {
     invariant at == 0 or runs[at - 1] == count - 1
     invariant every run in runs { run < count }
     invariant never_mixes(runs, grid.cells)
+    invariant every other: List<Size> {
+      if keeps_rows_together(other, grid) { never_mixes(runs, other) }
+    }
+
     invariant every c in 1..at {
       if c % grid.width > 0 and grid.cells[c - 1] == grid.cells[c] { runs[c - 1] == runs[c] }
     }
@@ -116,11 +122,23 @@ fn join_runs<L: Owned + Equal>(grid: Grid<L>, links: [Link], runs: [Size]) -> Un
   proved require corners.links_only_equals(grid, links)
   proved require runs.size == grid.cells.size and never_mixes(runs, grid.cells)
   claim sets_never_mix(result, runs, grid.cells)
+  claim every other: List<Size> {
+    if keeps_together(other, grid, links) and never_mixes(runs, other) {
+      sets_never_mix(result, runs, other)
+    }
+  }
+
   claim every at in grid.width..runs.size { is_joined_upward(result, runs, grid, links, at) }
 
   var sets = UnionFind.new()
   for at in grid.width..runs.size {
     invariant sets_never_mix(sets, runs, grid.cells)
+    invariant every other: List<Size> {
+      if keeps_together(other, grid, links) and never_mixes(runs, other) {
+        sets_never_mix(sets, runs, other)
+      }
+    }
+
     invariant every done in grid.width..at { is_joined_upward(sets, runs, grid, links, done) }
 
     above = at - grid.width
@@ -181,17 +199,33 @@ pub spec fn describes<L: Owned + Equal>(
     and every id, region in regions { region.area > 0 and region.area == ids.cells.count_of(id) }
 }
 
-// Equal cells that share a side have the same id, and so do those that a corner links.
-pub spec fn keeps_together<L: Owned + Equal>(ids: [Size], grid: Grid<L>, links: [Link]) -> Bool {
-  (every at in 1..ids.size {
+// Two cells have the same id exactly if they're connected, by any number of steps. That is, the ids
+// keep connected cells together, and put no cells together that another such numbering could part.
+pub spec fn is_finest_grouping<L: Owned + Equal>(
+  ids: [Size],
+  grid: Grid<L>,
+  links: [Link],
+) -> Bool {
+  keeps_together(ids, grid, links) and every other: List<Size> {
+    if keeps_together(other, grid, links) { never_mixes(ids, other) }
+  }
+}
+
+// Each cell has an id, which is that of the cell on its left if their labels are equal.
+spec fn keeps_rows_together<L: Owned + Equal>(ids: [Size], grid: Grid<L>) -> Bool {
+  ids.size == grid.cells.size and every at in 1..ids.size {
     if at % grid.width > 0 and grid.cells[at - 1] == grid.cells[at] { ids[at - 1] == ids[at] }
-  })
-    and every at in grid.width..ids.size {
-      above = at - grid.width
-      (grid.cells[above] != grid.cells[at] or ids[above] == ids[at])
-        and (links[at] is not :falling or ids[above - 1] == ids[at])
-        and (links[at] is not :rising or ids[above] == ids[at - 1])
-    }
+  }
+}
+
+// Equal cells that share a side have the same id, and so do those that a corner links.
+spec fn keeps_together<L: Owned + Equal>(ids: [Size], grid: Grid<L>, links: [Link]) -> Bool {
+  keeps_rows_together(ids, grid) and every at in grid.width..ids.size {
+    above = at - grid.width
+    (grid.cells[above] != grid.cells[at] or ids[above] == ids[at])
+      and (links[at] is not :falling or ids[above - 1] == ids[at])
+      and (links[at] is not :rising or ids[above] == ids[at - 1])
+  }
 }
 
 // Cells that have the same number have the same label.
@@ -226,4 +260,11 @@ spec fn is_joined_upward<L: Owned + Equal>(
   (grid.cells[above] != grid.cells[at] or same_set(sets, runs[above], runs[at]))
     and (links[at] is not :falling or same_set(sets, runs[above - 1], runs[at]))
     and (links[at] is not :rising or same_set(sets, runs[above], runs[at - 1]))
+}
+
+// No region has changed its label or its area.
+pub spec fn have_same_cells<L: Owned>(now: [Region<L>], before: [Region<L>]) -> Bool {
+  now.size == before.size and every id, region in now {
+    identical(region.label, before[id].label) and region.area == before[id].area
+  }
 }

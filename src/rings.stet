@@ -4,7 +4,7 @@ import ./chains { Chain, ChainId }
 import ./corners { Link }
 import ./geometry { Heading, Point }
 import ./grid { Grid }
-import ./regions { Region, RegionId, region_at }
+import ./regions { Region, RegionId, have_same_cells, region_at }
 
 // One side of a chain. It follows the chain forward or backward, so as to keep its region on the
 // right.
@@ -41,8 +41,12 @@ pub fn assemble<L: Owned>(
   ids: Grid<RegionId>,
   links: [Link],
 ) {
+  claim have_same_cells(regions, old regions)
+
   var unused = successors(chains, ids, links), scratch = Ring()
   for id, top in top_sides(regions, chains) {
+    invariant have_same_cells(regions, old regions)
+
     regions[id].outer = take_ring(edit unused, top, edit scratch)
 
     // The region above came earlier, so it has its outer ring already. If that didn't use the

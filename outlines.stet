@@ -35,6 +35,7 @@ pub type Outlines<L: Owned> {
   pub readonly borders: List<Border>,  // One for each pair of neighbors, in order of their ids.
   region_ids: Grid<RegionId>,
 }
+  claim borders.adds_up(@borders, @chains)
 
 // Traces a grid in which cells only connect by their sides.
 pub fn trace<L: Owned + Equal + Copy>(labels: Grid<L>) -> Outlines<L> {
@@ -97,6 +98,7 @@ pub fn Outlines.children(self, region: RegionId) -> List<RegionId> {
 // Returns the number of cell sides between two regions. It's 0 if they only touch at a corner.
 pub fn Outlines.shared_length(self, a: RegionId, b: RegionId) -> Size {
   require a < @regions.size, b < @regions.size
+  claim result == borders.chained_length(@chains, min(a, b), max(a, b))
 
   borders.length_between(@borders, a, b)
 }

@@ -125,6 +125,10 @@ pub fn paint<L: Owned + Copy>(
   height: Size,
   background: L? = none,
 ) -> Grid<L> fails PaintError {
+  claim if succeeds {
+    result.width == width and result.height == height and painting.shows(result, shapes, background)
+  }
+
   painting.paint(shapes, width, height, background)
 }
 

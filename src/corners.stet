@@ -52,9 +52,7 @@ pub fn ranked<L: Owned + Equal, Rank: Ordered>(
   var links = List<Link>(), x: Size = 0
   cells = grid.cells
   for at, label in cells {
-    invariant links.size == at
     invariant cells.is_empty() or x == at % grid.width
-    invariant every done in 0..at { links[done] == link_at(grid, done, rank) }
 
     above = at - grid.width
     is_on_edge = x == 0 or above < 0

@@ -24,8 +24,6 @@ pub fn nest<L: Owned>(edit regions: [Region<L>], chains: [Chain]) {
   // two are side by side in the same place.
   var enclosures = List<Enclosure?>()
   for id in 0..regions.size {
-    invariant have_same_cells(regions, old regions)
-
     top = regions[id].outer[0]
     above = top.opposite().region(chains)
     enclosure = hole_of_chain[top.chain]

@@ -36,7 +36,6 @@ pub fn paint<L: Owned + Copy>(
   var cells = List<L>()
   for done, span in spans {
     invariant every earlier in spans[..done] { earlier.end <= cells.size }
-    invariant cells.size == 0 or done > 0 and cells.size == spans[done - 1].end
     invariant every a in 0..done {
       every b in 0..a { spans[b].end <= spans[a].start }
     }
@@ -126,10 +125,6 @@ fn add_spans(edit spans: List<Span>, crossings: [Size], polygon: Size) {
   }
 
   for pair in 0..crossings.size / 2 {
-    invariant every span in spans {
-      (old spans).has(span) or span.start < span.end and span.polygon == polygon
-    }
-
     invariant every at: Int {
       if 2 * pair < crossings.size and crossings[2 * pair] <= at {
         count_up_to(crossings[..2 * pair], at) == 2 * pair

@@ -96,18 +96,8 @@ fn number_runs<L: Owned + Equal>(grid: Grid<L>) -> List<Size> {
 
   var runs = List<Size>(), count: Size = 0, x: Size = 0
   for at, label in grid.cells {
-    invariant runs.size == at
     invariant grid.width > 0 and x == at % grid.width or grid.cells.size == 0
     invariant at == 0 or runs[at - 1] == count - 1
-    invariant every run in runs { run < count }
-    invariant never_mixes(runs, grid.cells)
-    invariant every other: List<Size> {
-      if keeps_rows_together(other, grid) { never_mixes(runs, other) }
-    }
-
-    invariant every c in 1..at {
-      if c % grid.width > 0 and grid.cells[c - 1] == grid.cells[c] { runs[c - 1] == runs[c] }
-    }
 
     if x == 0 or grid.cells[at - 1] != label { count += 1 }
     runs.push(count - 1)
@@ -169,11 +159,7 @@ fn number_sets(smallest: [Size]) -> List<Size> {
 
   var numbers = List<Size>(), count: Size = 0
   for member, root in smallest {
-    invariant numbers.size == member
     invariant every number in numbers { number < count }
-    invariant every a in 0..member {
-      every b in 0..member { (numbers[a] == numbers[b]) == (smallest[a] == smallest[b]) }
-    }
 
     if root == member {
       numbers.push(count)

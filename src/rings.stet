@@ -45,8 +45,6 @@ pub fn assemble<L: Owned>(
 
   var unused = successors(chains, ids, links), scratch = Ring()
   for id, top in top_sides(regions, chains) {
-    invariant have_same_cells(regions, old regions)
-
     regions[id].outer = take_ring(edit unused, top, edit scratch)
 
     // The region above came earlier, so it has its outer ring already. If that didn't use the

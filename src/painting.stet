@@ -1,8 +1,9 @@
 // Turns polygons back into a grid. It uses only their points and labels, and nothing from a trace.
 
+import ./crossings { count_up_to, covers, find_crossings }
 import ./geometry { Point }
 import ./grid { Grid }
-import ./polygons { Contour, Polygon, after }
+import ./polygons { Contour, Polygon }
 
 // A polygon is named by its position in the list that was painted.
 pub type PaintError = gap(cell: Point) | overlap(cell: Point) | outside(polygon: Size) | too_large
@@ -69,6 +70,7 @@ fn cell_at(position: Size, width: Size) -> Point {
   Point { x: position % width, y: position / width }
 }
 
+// Returns the spans of all the polygons, in order of where they start.
 fn sorted_spans<L: Owned>(polygons: [Polygon<L>], width: Size, height: Size) -> List<Span> {
   claim if succeeds {
     every span in result { span.start < span.end and span.polygon < polygons.size }
@@ -144,92 +146,6 @@ fn add_spans(edit spans: List<Span>, crossings: [Size], polygon: Size) {
   }
 }
 
-// Sets crossings to the position of each cell that has an edge of the polygon along its left side,
-// in order. The right edge of one row counts as the left edge of the next, which is the same place
-// in reading order.
-fn find_crossings<L: Owned>(edit crossings: List<Size>, polygon: Polygon<L>, width: Size) {
-  proved require is_within(polygon.outer, width)
-    and polygon.holes.all(hole => is_within(hole, width))
-  claim crossings.is_sorted()
-  claim every x in 0..width {
-    every y: Int {
-      (count_up_to(crossings, y * width + x) % 2 == 1) == covers(polygon, x, y)
-    }
-  }
-
-  crossings.clear()
-  add_crossings(edit crossings, polygon.outer, width)
-  for done, hole in polygon.holes {
-    invariant every x in 0..width {
-      every y: Int {
-        (
-          count_up_to(crossings, y * width + x) + edges_left_of(polygon.outer, x, y)
-            + polygon.holes[..done].sum(each => edges_left_of(each, x, y))
-        ) % 2 == 0
-      }
-    }
-
-    add_crossings(edit crossings, hole, width)
-  }
-
-  crossings.sort()
-}
-
-fn add_crossings(edit crossings: List<Size>, contour: Contour, width: Size) {
-  proved require is_within(contour, width)
-  claim every x in 0..width {
-    every y: Int {
-      (
-        count_up_to(crossings, y * width + x) + count_up_to(old crossings, y * width + x)
-          + edges_left_of(contour, x, y)
-      ) % 2 == 0
-    }
-  }
-
-  for at, from in contour {
-    invariant contour.is_empty() and crossings == old crossings
-      or not contour.is_empty() and every x in 0..width {
-        every y: Int {
-          (
-            count_up_to(crossings, y * width + x) + count_up_to(old crossings, y * width + x)
-              + range_list(0, at).count(edge => is_left_of(contour, edge, x, y))
-              + min(y, contour[0].y) + min(y, contour[if at == contour.size { 0 } else { at }].y)
-          ) % 2 == 0
-        }
-      }
-
-    to = after(contour, at)
-    add_edge(edit crossings, from.x, min(from.y, to.y), max(from.y, to.y), width)
-  }
-}
-
-fn add_edge(edit crossings: List<Size>, column: Int, top: Int, bottom: Int, width: Size) {
-  proved require 0 <= column <= width and 0 <= top <= bottom
-  claim every x in 0..width {
-    every y: Int {
-      count_up_to(crossings, y * width + x)
-        == count_up_to(old crossings, y * width + x)
-          + min(y, bottom)
-          - min(y, top)
-          + Int(top <= y < bottom and column <= x)
-    }
-  }
-
-  for row in top..bottom {
-    invariant every x in 0..width {
-      every y: Int {
-        count_up_to(crossings, y * width + x)
-          == count_up_to(old crossings, y * width + x)
-            + min(y, row)
-            - min(y, top)
-            + Int(top <= y < row and column <= x)
-      }
-    }
-
-    crossings.push(row * width + column)
-  }
-}
-
 // No two polygons cover one cell. Each cell has the label of the one that does, or the background.
 pub spec fn shows<L: Owned>(grid: Grid<L>, polygons: [Polygon<L>], background: L?) -> Bool {
   every at, label in grid.cells {
@@ -242,29 +158,6 @@ pub spec fn shows<L: Owned>(grid: Grid<L>, polygons: [Polygon<L>], background: L
         }
       }
   }
-}
-
-// A ray that goes left from the middle of the cell crosses an odd number of the polygon's edges.
-spec fn covers<L: Owned>(polygon: Polygon<L>, x: Int, y: Int) -> Bool {
-  (edges_left_of(polygon.outer, x, y) + polygon.holes.sum(hole => edges_left_of(hole, x, y))) % 2
-    == 1
-}
-
-spec fn edges_left_of(contour: [Point], x: Int, y: Int) -> Int {
-  range_list(0, contour.size).count(edge => is_left_of(contour, edge, x, y))
-}
-
-spec fn is_left_of(contour: [Point], edge: Int, x: Int, y: Int) -> Bool {
-  (from, to) = (contour[edge], contour[if edge + 1 == contour.size { 0 } else { edge + 1 }])
-  from.x <= x and (from.y <= y) != (to.y <= y)
-}
-
-spec fn is_within(contour: [Point], width: Int) -> Bool {
-  contour.all(point => 0 <= point.x <= width and point.y >= 0)
-}
-
-spec fn count_up_to(crossings: [Size], at: Int) -> Int {
-  crossings.count(crossing => crossing <= at)
 }
 
 spec fn has_cell(spans: [Span], polygon: Int, at: Int) -> Bool {

@@ -60,7 +60,7 @@ pub fn find<L: Owned + Equal + Copy>(
 // Returns the region that a cell is in, or none if it's outside the grid.
 pub fn region_at(ids: Grid<RegionId>, cell: Point) -> RegionId? { try ids.get(cell.x, cell.y) }
 
-// Returns the id of each cell's region.
+// Returns the id of each cell's region. Ids first appear in the order 0, 1, 2 and so on.
 fn region_ids<L: Owned + Equal>(grid: Grid<L>, links: [Link]) -> List<RegionId> {
   proved require corners.links_only_equals(grid, links)
   claim result.size == grid.cells.size

@@ -17,19 +17,19 @@ pub type Border = borders.Border
 pub type Chain = chains.Chain
 pub type ChainId = chains.ChainId
 pub type Contour = polygons.Contour
-pub type Grid<L: Owned> = grid.Grid<L>
+pub type Grid<L> = grid.Grid<L>
 pub type GridError = grid.GridError
 pub type Hole = rings.Hole
 pub type PaintError = painting.PaintError
 pub type Point = geometry.Point
-pub type Polygon<L: Owned> = polygons.Polygon<L>
-pub type Region<L: Owned> = regions.Region<L>
+pub type Polygon<L> = polygons.Polygon<L>
+pub type Region<L> = regions.Region<L>
 pub type RegionId = regions.RegionId
 pub type Ring = rings.Ring
 pub type Side = rings.Side
 
 // The regions of a grid, and the borders between them.
-pub type Outlines<L: Owned> {
+pub type Outlines<L> {
   pub readonly regions: List<Region<L>>,
   pub readonly chains: List<Chain>,
   pub readonly borders: List<Border>,  // One for each pair of neighbors, in order of their ids.
@@ -38,7 +38,7 @@ pub type Outlines<L: Owned> {
   claim borders.adds_up(@borders, @chains)
 
 // Traces a grid in which cells only connect by their sides.
-pub fn trace<L: Owned + Equal + Copy>(labels: Grid<L>) -> Outlines<L> {
+pub fn trace<L: Equal + Copy>(labels: Grid<L>) -> Outlines<L> {
   claim result.has_regions_of(labels, corners.apart(labels))
 
   trace_with_links(labels, corners.apart(labels))
@@ -46,7 +46,7 @@ pub fn trace<L: Owned + Equal + Copy>(labels: Grid<L>) -> Outlines<L> {
 
 // Traces a grid in which cells also connect by their corners. Where two labels meet in a
 // checkerboard, the one with the higher rank connects, and in a tie neither does.
-pub fn trace_connecting_corners<L: Owned + Equal + Copy, Rank: Ordered>(
+pub fn trace_connecting_corners<L: Equal + Copy, Rank: Ordered>(
   labels: Grid<L>,
   rank: pure fn(L) -> Rank,
 ) -> Outlines<L> {
@@ -55,7 +55,7 @@ pub fn trace_connecting_corners<L: Owned + Equal + Copy, Rank: Ordered>(
   trace_with_links(labels, corners.ranked(labels, rank))
 }
 
-fn trace_with_links<L: Owned + Equal + Copy>(labels: Grid<L>, links: [Link]) -> Outlines<L> {
+fn trace_with_links<L: Equal + Copy>(labels: Grid<L>, links: [Link]) -> Outlines<L> {
   proved require corners.links_only_equals(labels, links)
   claim result.has_regions_of(labels, links)
 
@@ -105,21 +105,21 @@ pub fn Outlines.shared_length(self, a: RegionId, b: RegionId) -> Size {
 
 // Returns a region's polygon. Each contour begins at the leftmost point of its top row, and has a
 // point at each turn and each junction. The outer one runs clockwise, and holes counterclockwise.
-pub fn Outlines.polygon<L: Owned + Copy>(self, region: RegionId) -> Polygon<L> {
+pub fn Outlines.polygon<L: Copy>(self, region: RegionId) -> Polygon<L> {
   require region < @regions.size
 
   polygons.of_region(@regions[region], @chains)
 }
 
 // Returns every region's polygon, in the order of the regions.
-pub fn Outlines.polygons<L: Owned + Copy>(self) -> List<Polygon<L>> {
+pub fn Outlines.polygons<L: Copy>(self) -> List<Polygon<L>> {
   @regions.map(region => polygons.of_region(region, @chains))
 }
 
 // Paints polygons into a new grid. A polygon covers the cells that are inside an odd number of its
 // contours, whichever way round they run. The order of the polygons doesn't matter, since it fails
 // if two cover one cell. It also fails if none covers a cell, unless you give a background.
-pub fn paint<L: Owned + Copy>(
+pub fn paint<L: Copy>(
   shapes: [Polygon<L>],
   width: Size,
   height: Size,
@@ -132,7 +132,7 @@ pub fn paint<L: Owned + Copy>(
   painting.paint(shapes, width, height, background)
 }
 
-spec fn Outlines.has_regions_of<L: Owned + Equal>(self, labels: Grid<L>, links: [Link]) -> Bool {
+spec fn Outlines.has_regions_of<L: Equal>(self, labels: Grid<L>, links: [Link]) -> Bool {
   regions.describes(@regions, @region_ids, labels)
     and regions.is_finest_grouping(@region_ids.cells, labels, links)
 }

@@ -42,10 +42,7 @@ pub fn link<L: Equal, Rank: Ordered>(
 }
 
 // Returns the link at the top left corner of each cell, in reading order.
-pub fn ranked<L: Owned + Equal, Rank: Ordered>(
-  grid: Grid<L>,
-  rank: pure fn(L) -> Rank,
-) -> List<Link> {
+pub fn ranked<L: Equal, Rank: Ordered>(grid: Grid<L>, rank: pure fn(L) -> Rank) -> List<Link> {
   claim links_only_equals(grid, result)
   claim every at in 0..result.size { result[at] == link_at(grid, at, rank) }
 
@@ -70,14 +67,14 @@ pub fn ranked<L: Owned + Equal, Rank: Ordered>(
 }
 
 // The same, for a grid whose cells only connect by their sides.
-pub fn apart<L: Owned + Equal>(grid: Grid<L>) -> List<Link> {
+pub fn apart<L: Equal>(grid: Grid<L>) -> List<Link> {
   claim links_only_equals(grid, result) and result.all(link => link is :unlinked)
 
   List.filled(grid.cells.size, Link.unlinked)
 }
 
 // Each cell has a link, and the two cells that it connects have the same label.
-pub spec fn links_only_equals<L: Owned + Equal>(grid: Grid<L>, links: [Link]) -> Bool {
+pub spec fn links_only_equals<L: Equal>(grid: Grid<L>, links: [Link]) -> Bool {
   links.size == grid.cells.size and every at, link in links {
     above = at - grid.width
     match link {
@@ -88,11 +85,7 @@ pub spec fn links_only_equals<L: Owned + Equal>(grid: Grid<L>, links: [Link]) ->
   }
 }
 
-spec fn link_at<L: Owned + Equal, Rank: Ordered>(
-  grid: Grid<L>,
-  at: Int,
-  rank: pure fn(L) -> Rank,
-) -> Link {
+spec fn link_at<L: Equal, Rank: Ordered>(grid: Grid<L>, at: Int, rank: pure fn(L) -> Rank) -> Link {
   if at < grid.width or at % grid.width == 0 { return :unlinked }
   cells = grid.cells
   link(cells[at - grid.width - 1], cells[at - grid.width], cells[at - 1], cells[at], rank)

@@ -7,7 +7,7 @@ import ./polygons { Contour, Polygon, after }
 // Sets crossings to the position of each cell that has an edge of the polygon along its left side,
 // in order. The right edge of one row counts as the left edge of the next, which is the same place
 // in reading order.
-pub fn find_crossings<L: Owned>(edit crossings: List<Size>, polygon: Polygon<L>, width: Size) {
+pub fn find_crossings<L>(edit crossings: List<Size>, polygon: Polygon<L>, width: Size) {
   proved require is_within(polygon.outer, width)
     and polygon.holes.all(hole => is_within(hole, width))
   claim crossings.is_sorted()
@@ -94,7 +94,7 @@ fn add_edge(edit crossings: List<Size>, column: Int, top: Int, bottom: Int, widt
 }
 
 // A ray that goes left from the middle of the cell crosses an odd number of the polygon's edges.
-pub spec fn covers<L: Owned>(polygon: Polygon<L>, x: Int, y: Int) -> Bool {
+pub spec fn covers<L>(polygon: Polygon<L>, x: Int, y: Int) -> Bool {
   (edges_left_of(polygon.outer, x, y) + polygon.holes.sum(hole => edges_left_of(hole, x, y))) % 2
     == 1
 }

@@ -1,7 +1,7 @@
 // A rectangle of cells, each of which holds a label.
 
 // The cells are in reading order: the top row from left to right, and then each row below it.
-pub type Grid<L: Owned> {
+pub type Grid<L> {
   pub readonly width: Size,
   pub readonly height: Size,
   pub readonly cells: List<L>,
@@ -34,7 +34,7 @@ pub fn Grid.new(width: Size, height: Size, take cells: List<L>) -> Grid<L> fails
   Grid { width, height, cells }
 }
 
-pub fn Grid.from_rows<L: Owned + Copy>(rows: [List<L>]) -> Grid<L> fails GridError {
+pub fn Grid.from_rows<L: Copy>(rows: [List<L>]) -> Grid<L> fails GridError {
   width = rows.first()?.size else 0
   var cells = List<L>()
   for y, row in rows {
@@ -51,7 +51,7 @@ pub fn Grid.get(self, x: Int, y: Int) -> read L? {
 }
 
 // Returns a grid of the same shape that holds other cells.
-pub fn Grid.with_cells<L: Owned, Other: Owned>(self, take cells: List<Other>) -> Grid<Other> {
+pub fn Grid.with_cells<L, Other>(self, take cells: List<Other>) -> Grid<Other> {
   require cells.size == @cells.size
 
   Grid { width: @width, height: @height, cells }

@@ -7,7 +7,7 @@ import ./regions { Region, RegionId, have_same_cells }
 type Enclosure { region: RegionId, hole: Size }
 
 // Sets each region's parent, and lists it in the parent's hole. The rings must be assembled.
-pub fn nest<L: Owned>(edit regions: [Region<L>], chains: [Chain]) {
+pub fn nest<L>(edit regions: [Region<L>], chains: [Chain]) {
   claim have_same_cells(regions, old regions)
 
   // Two regions can't each be in a hole of the other, so a chain borders one hole at most.

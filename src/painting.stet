@@ -22,12 +22,8 @@ PaintError is Shown {
 // Cells that one polygon covers, from start up to end in reading order.
 type Span { start: Size, end: Size, polygon: Size }
 
-pub fn paint<L: Owned + Copy>(
-  polygons: [Polygon<L>],
-  width: Size,
-  height: Size,
-  background: L?,
-) -> Grid<L> fails PaintError {
+pub fn paint<L: Copy>(polygons: [Polygon<L>], width: Size, height: Size, background: L?) -> Grid<L>
+    fails PaintError {
   claim if succeeds {
     result.width == width and result.height == height and shows(result, polygons, background)
   }
@@ -61,7 +57,9 @@ pub fn paint<L: Owned + Copy>(
   Grid.new(width, height, cells) catch _ { panic("every span is inside the grid") }
 }
 
-fn fill_gap<L: Owned + Copy>(edit cells: List<L>, end: Size, width: Size, background: L?) {
+fn fill_gap<L: Copy>(edit cells: List<L>, end: Size, width: Size, background: L?) {
+  from background
+
   if cells.size >= end { return }
   cells.grow_to(end, background else fail PaintError.gap(cell_at(cells.size, width)))
 }
@@ -71,7 +69,7 @@ fn cell_at(position: Size, width: Size) -> Point {
 }
 
 // Returns the spans of all the polygons, in order of where they start.
-fn sorted_spans<L: Owned>(polygons: [Polygon<L>], width: Size, height: Size) -> List<Span> {
+fn sorted_spans<L>(polygons: [Polygon<L>], width: Size, height: Size) -> List<Span> {
   claim if succeeds {
     every span in result { span.start < span.end and span.polygon < polygons.size }
   }
@@ -147,7 +145,7 @@ fn add_spans(edit spans: List<Span>, crossings: [Size], polygon: Size) {
 }
 
 // No two polygons cover one cell. Each cell has the label of the one that does, or the background.
-pub spec fn shows<L: Owned>(grid: Grid<L>, polygons: [Polygon<L>], background: L?) -> Bool {
+pub spec fn shows<L>(grid: Grid<L>, polygons: [Polygon<L>], background: L?) -> Bool {
   every at, label in grid.cells {
     (x, y) = (at % grid.width, at / grid.width)
     (identical(some(label), background) or any polygon in polygons { covers(polygon, x, y) })

@@ -8,7 +8,7 @@ import ./rings { Ring }
 // A closed path along the lines between cells. Its last point joins its first.
 pub type Contour = List<Point> where is_rectilinear(it), "has a slanted edge"
 
-pub data Polygon<L: Owned> { label: L, outer: Contour, holes: List<Contour> = [] }
+pub data Polygon<L> { label: L, outer: Contour, holes: List<Contour> = [] }
 
 fn is_rectilinear(points: [Point]) -> Bool {
   every at, from in points { is_in_line(from, after(points, at)) }
@@ -21,7 +21,7 @@ pub fn after(points: [Point], at: Size) -> Point {
   points[if at + 1 == points.size { 0 } else { at + 1 }]
 }
 
-pub fn of_region<L: Owned + Copy>(region: Region<L>, chains: [Chain]) -> Polygon<L> {
+pub fn of_region<L: Copy>(region: Region<L>, chains: [Chain]) -> Polygon<L> {
   Polygon {
     label: region.label,
     outer: contour(region.outer, chains),

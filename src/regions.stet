@@ -11,7 +11,7 @@ import ./rings { Hole, Ring }
 pub type RegionId = Size
 
 // As many cells of one label as are connected to each other.
-pub data Region<L: Owned> {
+pub data Region<L> {
   label: L,
   area: Size,    // The number of cells.
   start: Point,  // The first cell in reading order.
@@ -21,10 +21,7 @@ pub data Region<L: Owned> {
 }
 
 // Returns the regions, and a grid that says which region each cell is in.
-pub fn find<L: Owned + Equal + Copy>(
-  grid: Grid<L>,
-  links: [Link],
-) -> (List<Region<L>>, Grid<RegionId>) {
+pub fn find<L: Equal + Copy>(grid: Grid<L>, links: [Link]) -> (List<Region<L>>, Grid<RegionId>) {
   proved require corners.links_only_equals(grid, links)
   claim describes(result.0, result.1, grid)
   claim is_finest_grouping(result.1.cells, grid, links)
@@ -61,7 +58,7 @@ pub fn find<L: Owned + Equal + Copy>(
 pub fn region_at(ids: Grid<RegionId>, cell: Point) -> RegionId? { try ids.get(cell.x, cell.y) }
 
 // Returns the id of each cell's region. Ids first appear in the order 0, 1, 2 and so on.
-fn region_ids<L: Owned + Equal>(grid: Grid<L>, links: [Link]) -> List<RegionId> {
+fn region_ids<L: Equal>(grid: Grid<L>, links: [Link]) -> List<RegionId> {
   proved require corners.links_only_equals(grid, links)
   claim result.size == grid.cells.size
   claim never_mixes(result, grid.cells)
@@ -84,7 +81,7 @@ fn region_ids<L: Owned + Equal>(grid: Grid<L>, links: [Link]) -> List<RegionId> 
 }
 
 // Returns the number of each cell's run, which is a stretch of one label within a row.
-fn number_runs<L: Owned + Equal>(grid: Grid<L>) -> List<Size> {
+fn number_runs<L: Equal>(grid: Grid<L>) -> List<Size> {
   claim result.size == grid.cells.size
   claim every run in result { run <= result[result.size - 1] }
   claim never_mixes(result, grid.cells)
@@ -108,7 +105,7 @@ fn number_runs<L: Owned + Equal>(grid: Grid<L>) -> List<Size> {
 }
 
 // Puts each run in one set with those that it connects to in the row above.
-fn join_runs<L: Owned + Equal>(grid: Grid<L>, links: [Link], runs: [Size]) -> UnionFind {
+fn join_runs<L: Equal>(grid: Grid<L>, links: [Link], runs: [Size]) -> UnionFind {
   proved require corners.links_only_equals(grid, links)
   proved require runs.size == grid.cells.size and never_mixes(runs, grid.cells)
   claim sets_never_mix(result, runs, grid.cells)
@@ -173,11 +170,7 @@ fn number_sets(smallest: [Size]) -> List<Size> {
 }
 
 // Each cell is in a region that has its label, and each region's area is its number of cells.
-pub spec fn describes<L: Owned + Equal>(
-  regions: [Region<L>],
-  ids: Grid<RegionId>,
-  grid: Grid<L>,
-) -> Bool {
+pub spec fn describes<L: Equal>(regions: [Region<L>], ids: Grid<RegionId>, grid: Grid<L>) -> Bool {
   ids.width == grid.width
     and ids.height == grid.height
     and ids.cells.size == grid.cells.size
@@ -187,25 +180,21 @@ pub spec fn describes<L: Owned + Equal>(
 
 // Two cells have the same id exactly if they're connected, by any number of steps. That is, the ids
 // keep connected cells together, and put no cells together that another such numbering could part.
-pub spec fn is_finest_grouping<L: Owned + Equal>(
-  ids: [Size],
-  grid: Grid<L>,
-  links: [Link],
-) -> Bool {
+pub spec fn is_finest_grouping<L: Equal>(ids: [Size], grid: Grid<L>, links: [Link]) -> Bool {
   keeps_together(ids, grid, links) and every other: List<Size> {
     if keeps_together(other, grid, links) { never_mixes(ids, other) }
   }
 }
 
 // Each cell has an id, which is that of the cell on its left if their labels are equal.
-spec fn keeps_rows_together<L: Owned + Equal>(ids: [Size], grid: Grid<L>) -> Bool {
+spec fn keeps_rows_together<L: Equal>(ids: [Size], grid: Grid<L>) -> Bool {
   ids.size == grid.cells.size and every at in 1..ids.size {
     if at % grid.width > 0 and grid.cells[at - 1] == grid.cells[at] { ids[at - 1] == ids[at] }
   }
 }
 
 // Equal cells that share a side have the same id, and so do those that a corner links.
-spec fn keeps_together<L: Owned + Equal>(ids: [Size], grid: Grid<L>, links: [Link]) -> Bool {
+spec fn keeps_together<L: Equal>(ids: [Size], grid: Grid<L>, links: [Link]) -> Bool {
   keeps_rows_together(ids, grid) and every at in grid.width..ids.size {
     above = at - grid.width
     (grid.cells[above] != grid.cells[at] or ids[above] == ids[at])
@@ -215,7 +204,7 @@ spec fn keeps_together<L: Owned + Equal>(ids: [Size], grid: Grid<L>, links: [Lin
 }
 
 // Cells that have the same number have the same label.
-spec fn never_mixes<L: Owned + Equal>(numbers: [Size], cells: [L]) -> Bool {
+spec fn never_mixes<L: Equal>(numbers: [Size], cells: [L]) -> Bool {
   every a in 0..numbers.size {
     every b in 0..numbers.size {
       if numbers[a] == numbers[b] { cells[a] == cells[b] }
@@ -227,7 +216,7 @@ spec fn same_set(sets: UnionFind, a: Int, b: Int) -> Bool {
   sets.smallest_in_set(a) == sets.smallest_in_set(b)
 }
 
-spec fn sets_never_mix<L: Owned + Equal>(sets: UnionFind, runs: [Size], cells: [L]) -> Bool {
+spec fn sets_never_mix<L: Equal>(sets: UnionFind, runs: [Size], cells: [L]) -> Bool {
   every a in 0..runs.size {
     every b in 0..runs.size {
       if same_set(sets, runs[a], runs[b]) { cells[a] == cells[b] }
@@ -235,7 +224,7 @@ spec fn sets_never_mix<L: Owned + Equal>(sets: UnionFind, runs: [Size], cells: [
   }
 }
 
-spec fn is_joined_upward<L: Owned + Equal>(
+spec fn is_joined_upward<L: Equal>(
   sets: UnionFind,
   runs: [Size],
   grid: Grid<L>,
@@ -249,7 +238,7 @@ spec fn is_joined_upward<L: Owned + Equal>(
 }
 
 // No region has changed its label or its area.
-pub spec fn have_same_cells<L: Owned>(now: [Region<L>], before: [Region<L>]) -> Bool {
+pub spec fn have_same_cells<L>(now: [Region<L>], before: [Region<L>]) -> Bool {
   now.size == before.size and every id, region in now {
     identical(region.label, before[id].label) and region.area == before[id].area
   }

@@ -35,12 +35,7 @@ internal fn Side.point(self, chains: [Chain], n: Int) -> Point {
 
 // Gives each region its outer ring and its holes. An outer ring begins with the side that runs
 // along the top of the region's first cell.
-pub fn assemble<L: Owned>(
-  edit regions: [Region<L>],
-  chains: [Chain],
-  ids: Grid<RegionId>,
-  links: [Link],
-) {
+pub fn assemble<L>(edit regions: [Region<L>], chains: [Chain], ids: Grid<RegionId>, links: [Link]) {
   claim have_same_cells(regions, old regions)
 
   var unused = successors(chains, ids, links), scratch = Ring()
@@ -70,7 +65,7 @@ fn take_ring(edit unused: [Side?], first: Side, edit scratch: Ring) -> Ring {
 }
 
 // Returns, for each region, the side that runs along the top of its first cell.
-fn top_sides<L: Owned>(regions: [Region<L>], chains: [Chain]) -> List<Side> {
+fn top_sides<L>(regions: [Region<L>], chains: [Chain]) -> List<Side> {
   var tops = List<Side?>.filled(regions.size, none)
   for id, chain in chains {
     for side in sides_of(id) {

@@ -142,3 +142,11 @@ test "a border that's in several chains is added up" {
 test "regions that only touch at a corner share no border" {
   expect trace(picture("ab cd")).shared_length(0, 3) == 0
 }
+
+test "labels may borrow from the text that they were read from" {
+  words = "road river river road".words().list()
+  grid = Grid<Str>.new(2, 2, words)
+  traced = trace_connecting_corners(grid, word => word)
+  expect traced.regions.map(region => region.label) == ["road", "river", "river"]
+  expect outlines.paint(traced.polygons(), 2, 2) == grid
+}

@@ -1,6 +1,6 @@
 // Painting polygons that didn't come straight from a trace.
 
-import outlines { Contour, Point, Polygon, paint, trace }
+import outlines { Contour, PaintError, Point, Polygon, paint, trace }
 
 import ./samples { path, picture }
 
@@ -93,4 +93,11 @@ test "any polygons are painted as a cell-by-cell test says" (shapes: List<(Stops
   }
 
   expect paint(polygons, 4, 4, background).cells == expected
+}
+
+test "each failure says what's wrong and where" {
+  cell = Point { x: 1, y: 2 }
+  expect "{PaintError.gap(cell)}" == "no polygon covers the cell at 1, 2"
+  expect "{PaintError.overlap(cell)}" == "more than one polygon covers the cell at 1, 2"
+  expect "{PaintError.outside(3)}" == "polygon 3 goes outside the grid"
 }

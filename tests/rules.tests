@@ -6,12 +6,14 @@ import ./model { Model }
 import ./samples { Sample }
 
 test "the rules hold for every small grid of two labels" {
-  (width, height) = each((0, 0), (0, 3), (3, 0), (1, 1), (1, 5), (5, 1), (3, 3), (4, 3))
+  set_time_limit(120s)
+  (width, height) = each((0, 0), (0, 3), (3, 0), (1, 1), (1, 5), (5, 1), (3, 3), (4, 3), (3, 4))
   samples.each_small(width, height, 2, check_rules)
 }
 
 test "the rules hold for every small grid of three labels" {
-  (width, height) = each((2, 3), (3, 2))
+  set_time_limit(120s)
+  (width, height) = each((2, 3), (3, 2), (3, 3))
   samples.each_small(width, height, 3, check_rules)
 }
 

@@ -18,8 +18,7 @@ pub fn Sample.trace(self) -> Outlines<Int> {
   outlines.trace_connecting_corners(@grid, label => ranks[label])
 }
 
-// Calls check with every grid of this size, with corners apart, tied, and ranked. Other rankings
-// would only repeat these with the labels swapped.
+// Calls check with every grid of this size, with corners apart, tied, and ranked.
 pub fn each_small<E>(width: Size, height: Size, labels: Size, check: fn(Sample) fails E) fails E {
   count = width * height
   for number in 0..labels.pow(count) {

@@ -12,3 +12,14 @@
 4. Where two labels meet in a checkerboard, at most one connects, and never the one that I ranked lower.
 5. A region's parent is the nearest region that cuts it off from the outside of the grid.
 6. The border that two regions share is as long as the number of cell sides between them.
+
+## Other rules
+- Labels are the same if `==` says so. So each NaN is a region of its own, and 0.0 and -0.0 are one label, which is painted back as the region's first cell had it.
+- The edge of the grid doesn't close a hole, so a region that reaches the edge has no parent.
+- A junction is a point where three or four cell sides that are borders meet, counting the grid's edge. A checkerboard corner is one even if a label connects across it. The grid's own corners aren't.
+- A chain's left region has the lower id. A loop with no junction repeats its first point at its end.
+- A contour begins at the leftmost point of its top row. A region's holes are in the reading order of their first cells.
+- Regions that only touch at a corner share no border, and `borders` leaves out the edge of the grid.
+- A grid with no cells is allowed, and has no regions.
+- `paint` counts a cell as covered if it's inside an odd number of a polygon's contours, whichever way they run. It reports a polygon that's outside the grid before anything else, and then the first gap or overlap in reading order.
+- Asking about a region id that doesn't exist is the caller's bug, and panics. So does `area()` of a hand-made polygon whose area doesn't fit in an Int.

@@ -1,6 +1,6 @@
 // Checks the rules in NOTES.md on many grids, against the model.
 
-import outlines { Border, Outlines, Point, Polygon, Side }
+import outlines { Border, Contour, Outlines, Point, Polygon, Side }
 
 import ./model { Model }
 import ./samples { Sample }
@@ -99,6 +99,7 @@ fn points_of(traced: Outlines<Int>, side: Side) -> List<Point> {
 
 fn check_polygons(sample: Sample, traced: Outlines<Int>, expected: Model) {
   var unclaimed = expected.cracks()
+  junctions = expected.junctions()
   for id, polygon in traced.polygons() {
     cells = expected.cells_of(id)
     expect polygon == traced.polygon(id) and polygon.label == traced.regions[id].label
@@ -112,6 +113,8 @@ fn check_polygons(sample: Sample, traced: Outlines<Int>, expected: Model) {
         expect unclaimed.swap_remove(step) is some((right, _)) and right == id
       }
 
+      check_points(contour, junctions)
+
       // Map formats refuse a ring that touches itself. Only a connected corner may cause that.
       if sample.ranks is none {
         expect Set.of(steps.map(step => step.from)).size == steps.size
@@ -120,6 +123,22 @@ fn check_polygons(sample: Sample, traced: Outlines<Int>, expected: Model) {
   }
 
   expect unclaimed.is_empty()
+}
+
+// A contour begins at the leftmost point of its top row, and has a point at each turn and each
+// junction, and nowhere else.
+fn check_points(contour: Contour, junctions: Set<Point>) {
+  steps = model.steps(contour + [contour[0]])
+  expect steps.map(step => step.from).min_by(point => (point.y, point.x)) == contour[0]
+
+  var wanted = List<Point>()
+  for at, step in steps {
+    before = steps[(at + steps.size - 1) % steps.size].from
+    is_turn = before.x != step.to.x and before.y != step.to.y
+    if is_turn or junctions.has(step.from) { wanted.push(step.from) }
+  }
+
+  expect contour == wanted
 }
 
 fn check_nesting(traced: Outlines<Int>, expected: Model) {

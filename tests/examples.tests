@@ -40,6 +40,22 @@ test "a NaN equals nothing, so each is a region of its own" {
   expect traced.regions.map(region => region.area) == [2, 1, 1]
 }
 
+test "a grid that has NaNs is painted back bit for bit" {
+  nan = 0.0 / 0.0
+  grid = Grid.new(3, 3, [0.5, 0.5, 0.5, 0.5, nan, 0.5, nan, 0.5, nan])
+  traced = each(trace(grid), trace_connecting_corners(grid, label => label))
+  expect traced.regions.count(region => region.label.is_nan()) == 3
+  expect bits(outlines.paint(traced.polygons(), 3, 3).cells) == bits(grid.cells)
+}
+
+test "0.0 and -0.0 are one label, which is painted back as its region's first cell had it" {
+  traced = trace(Grid.new(5, 1, [0.0, -0.0, 1.0, -0.0, 0.0]))
+  expect traced.regions.size == 3
+  expect bits(outlines.paint(traced.polygons(), 5, 1).cells) == bits([0.0, 0.0, 1.0, -0.0, -0.0])
+}
+
+fn bits(numbers: [F64]) -> List<u64> { numbers.map(number => number.bits()) }
+
 test "an empty grid has no regions, however long it is" {
   (width, height) = each((0, 1 << 50), (1 << 50, 0))
   empty = Grid.new(width, height, List<Int>())

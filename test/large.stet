@@ -1,7 +1,7 @@
 // Traces large grids of awkward shapes, checks the answers, and prints the times. Its one optional
 // argument is the length of a grid's side.
 
-import outlines { Grid }
+import outlines { Grid, Outlines }
 import random
 
 fn main() -> u8 {
@@ -14,13 +14,22 @@ fn main() -> u8 {
 
   var rng = random.new(1)
   run("map", side, (x, y) => terrain(F64(x), F64(y)))
-  run("nested", side, (x, y) => min(min(x, side - 1 - x), min(y, side - 1 - y)) % 2)
+  run("nested", side, (x, y) => depth(x, y, side) % 2)
+  run("speckled", side, (x, y) => if rng.below(8) == 0 {
+    rng.below(4)
+  } else {
+    depth(x, y, side) / 4 % 2
+  })
+
   run("comb", side, (x, y) => Int(y == side - 1 or x % 2 == 0))
   run("dots", side, (x, y) => x % 2 * (y % 2))
   run("noise", side, (_, _) => rng.below(4))
   run("checkerboard", side, (x, y) => (x + y) % 2)
   0
 }
+
+// The number of cells between this one and the nearest edge.
+fn depth(x: Int, y: Int, side: Size) -> Int { min(min(x, side - 1 - x), min(y, side - 1 - y)) }
 
 // Smooth bands with wavy edges, like those of a classified image.
 fn terrain(x: F64, y: F64) -> Int {
@@ -52,6 +61,8 @@ fn run(name: Str, side: Size, label: fn(Int, Int) -> Int) {
       panic("the borders don't add up")
     }
 
+    check_tree(traced, side)
+
     corners = if connects_corners { "connected" } else { "apart" }
     counts = "{traced.regions.size} regions, {traced.chains.size} chains"
     times =
@@ -69,4 +80,70 @@ fn count_cracks(grid: Grid<u8>) -> Int {
   }
 
   count
+}
+
+fn check_tree(traced: Outlines<u8>, side: Size) {
+  parents = nearest_walls(neighbors(traced, side))
+  var roots = List<Size>(), children = List.filled(traced.regions.size, List<Size>())
+  for id, region in traced.regions {
+    if region.parent != parents[id] { panic("a parent isn't the nearest wall round its region") }
+    if region.parent is some(parent) { children[parent].push(id) } else { roots.push(id) }
+  }
+
+  if traced.roots() != roots { panic("the roots aren't the regions that have no parent") }
+  for id, wanted in children {
+    if traced.children(id) != wanted { panic("a region's children don't match the parents") }
+  }
+}
+
+// Lists the regions that share a side with each region. The outside counts as one more, at the end.
+fn neighbors(traced: Outlines<u8>, side: Size) -> List<List<Size>> {
+  outside = traced.regions.size
+  var lists = List.filled(outside + 1, List<Size>())
+  for y in 0..=side {
+    for x in 0..=side {
+      here = traced.region_at(x, y) else outside
+      for cell in [traced.region_at(x - 1, y), traced.region_at(x, y - 1)] {
+        there = cell else outside
+        if there == here { continue }
+        lists[here].push(there)
+        lists[there].push(here)
+      }
+    }
+  }
+
+  lists
+}
+
+// Returns, for each region, the nearest one that every way to the outside passes through. It knows
+// nothing of rings, and finds the cut vertices of a depth-first search from the outside.
+fn nearest_walls(take unvisited: List<List<Size>>) -> List<Size?> {
+  outside = unvisited.size - 1
+  var depths = List<Size?>.filled(unvisited.size, none), path: List<Size> = [outside]
+  var shallowest = List.filled(unvisited.size, Size(0))  // The least depth that a subtree touches.
+  var descents = List<(Size, Size)>()
+  depths[outside] = 0
+  while path.last() is some(here) {
+    if unvisited[here].pop() is some(next) {
+      if depths[next] is some(reached) {
+        shallowest[here] = min(shallowest[here], reached)
+      } else {
+        depths[next] = path.size
+        shallowest[next] = path.size
+        descents.push((here, next))
+        path.push(next)
+      }
+    } else {
+      _ = path.pop()
+      if path.last() is some(back) { shallowest[back] = min(shallowest[back], shallowest[here]) }
+    }
+  }
+
+  var walls = List<Size?>.filled(unvisited.size, none)
+  for (from, to) in descents {
+    is_cut_off = from != outside and depths[from] == shallowest[to]
+    walls[to] = if is_cut_off { from } else { walls[from] }
+  }
+
+  walls
 }

@@ -43,13 +43,14 @@ fn contour(ring: Ring, chains: [Chain]) -> Contour {
 
 // Returns the area inside the outer contour, less that of the holes, from the points alone.
 pub fn Polygon.area(self) -> Int {
-  enclosed_area(@outer) - @holes.sum(hole => enclosed_area(hole))
+  Int(enclosed_area(@outer) - @holes.sum(hole => enclosed_area(hole)))
 }
 
-fn enclosed_area(points: Contour) -> Int {
-  var signed = 0
+// A long, thin shape has a small area, which is the difference of terms that an Int can't hold.
+fn enclosed_area(points: Contour) -> i128 {
+  var signed: i128 = 0
   for at, from in points {
-    signed += (from.x - points[0].x) * (after(points, at).y - from.y)
+    signed += i128(from.x) * (i128(after(points, at).y) - from.y)
   }
 
   signed.abs()

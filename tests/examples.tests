@@ -120,6 +120,16 @@ test "an area doesn't depend on the way round, or on how far off the polygon is"
   expect Polygon { label: 0, outer: each(square, square.reversed()) }.area() == 9
 }
 
+test "an area only has to fit in an Int once it's added up" {
+  long = 1 << 40
+  elbow = path([(0, 0), (long, 0), (long, long), (long - 1, long), (long - 1, 1), (0, 1)])
+  expect Polygon { label: 0, outer: elbow }.area() == 2 * long - 1
+
+  outer = path([(0, 0), (long, 0), (long, long), (0, long)])
+  hole = path([(1, 1), (1, long - 1), (long - 1, long - 1), (long - 1, 1)])
+  expect Polygon { label: 0, outer, holes: [hole] }.area() == 4 * long - 4
+}
+
 test "a pond on an island in a lake is three levels down" {
   traced = trace(picture("....... .~~~~~. .~aaa~. .~a~a~. .~aaa~. .~~~~~. ......."))
   expect traced.regions.map(region => region.parent) == [none, 0, 1, 2]

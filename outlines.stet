@@ -5,6 +5,7 @@ pub module
 import ./src/borders
 import ./src/chains
 import ./src/corners { Link }
+import ./src/crossings
 import ./src/geometry
 import ./src/grid
 import ./src/nesting
@@ -127,6 +128,14 @@ pub fn paint<L: Copy>(
 ) -> Grid<L> fails PaintError {
   claim if succeeds {
     result.width == width and result.height == height and painting.shows(result, shapes, background)
+  }
+
+  claim if succeeds {
+    shapes.all(shape => crossings.is_inside(shape, width, height))
+  }
+
+  claim if fails error {
+    painting.is_first_fault(error, shapes, width, height, background)
   }
 
   painting.paint(shapes, width, height, background)

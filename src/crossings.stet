@@ -8,9 +8,13 @@ import ./polygons { Contour, Polygon, after }
 // in order. The right edge of one row counts as the left edge of the next, which is the same place
 // in reading order.
 pub fn find_crossings<L>(edit crossings: List<Size>, polygon: Polygon<L>, width: Size) {
-  proved require is_within(polygon.outer, width)
-    and polygon.holes.all(hole => is_within(hole, width))
+  proved require is_in_columns(polygon.outer, width)
+    and polygon.holes.all(hole => is_in_columns(hole, width))
   claim crossings.is_sorted()
+  claim every height: Size {
+    if is_inside(polygon, width, height) { crossings.all(crossing => crossing <= width * height) }
+  }
+
   claim every x in 0..width {
     every y: Int {
       (count_up_to(crossings, y * width + x) % 2 == 1) == covers(polygon, x, y)
@@ -36,7 +40,14 @@ pub fn find_crossings<L>(edit crossings: List<Size>, polygon: Polygon<L>, width:
 }
 
 fn add_crossings(edit crossings: List<Size>, contour: Contour, width: Size) {
-  proved require is_within(contour, width)
+  proved require is_in_columns(contour, width)
+  claim every height: Size {
+    if is_within(contour, width, height)
+        and (old crossings).all(crossing => crossing <= width * height) {
+      crossings.all(crossing => crossing <= width * height)
+    }
+  }
+
   claim every x in 0..width {
     every y: Int {
       (
@@ -68,6 +79,7 @@ fn add_crossings(edit crossings: List<Size>, contour: Contour, width: Size) {
 // Adds a crossing for each row that an edge passes, which is none if it's horizontal.
 fn add_edge(edit crossings: List<Size>, column: Int, top: Int, bottom: Int, width: Size) {
   proved require 0 <= column <= width and 0 <= top <= bottom
+  claim every crossing in crossings { (old crossings).has(crossing) or crossing <= width * bottom }
   claim every x in 0..width {
     every y: Int {
       count_up_to(crossings, y * width + x)
@@ -108,7 +120,16 @@ spec fn is_left_of(contour: [Point], edge: Int, x: Int, y: Int) -> Bool {
   from.x <= x and (from.y <= y) != (to.y <= y)
 }
 
-spec fn is_within(contour: [Point], width: Int) -> Bool {
+pub spec fn is_inside<L>(polygon: Polygon<L>, width: Int, height: Int) -> Bool {
+  is_within(polygon.outer, width, height)
+    and polygon.holes.all(hole => is_within(hole, width, height))
+}
+
+pub spec fn is_within(contour: [Point], width: Int, height: Int) -> Bool {
+  contour.all(point => 0 <= point.x <= width and 0 <= point.y <= height)
+}
+
+spec fn is_in_columns(contour: [Point], width: Int) -> Bool {
   contour.all(point => 0 <= point.x <= width and point.y >= 0)
 }
 

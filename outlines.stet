@@ -36,6 +36,7 @@ pub type Outlines<L> {
   pub readonly borders: List<Border>,  // One for each pair of neighbors, in order of their ids.
   region_ids: Grid<RegionId>,
 }
+  claim chains.are_borders_of(@chains, @region_ids)
   claim borders.adds_up(@borders, @chains)
 
 // Traces a grid in which cells only connect by their sides.

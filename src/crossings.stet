@@ -2,6 +2,7 @@
 // each crossing takes you into the polygon or out of it.
 
 import ./geometry { Point }
+import ./paths { is_within }
 import ./polygons { Contour, Polygon, after }
 
 // Sets crossings to the position of each cell that has an edge of the polygon along its left side,
@@ -123,10 +124,6 @@ spec fn is_left_of(contour: [Point], edge: Int, x: Int, y: Int) -> Bool {
 pub spec fn is_inside<L>(polygon: Polygon<L>, width: Int, height: Int) -> Bool {
   is_within(polygon.outer, width, height)
     and polygon.holes.all(hole => is_within(hole, width, height))
-}
-
-pub spec fn is_within(contour: [Point], width: Int, height: Int) -> Bool {
-  contour.all(point => 0 <= point.x <= width and 0 <= point.y <= height)
 }
 
 spec fn is_in_columns(contour: [Point], width: Int) -> Bool {

@@ -5,6 +5,7 @@ import graph { UnionFind }
 import ./corners { Link }
 import ./geometry { Point }
 import ./grid { Grid }
+import ./paths { id_at }
 import ./rings { Hole, Ring }
 
 // A position in the list of regions, which are in the reading order of their first cells.
@@ -55,7 +56,11 @@ pub fn find<L: Equal + Copy>(grid: Grid<L>, links: [Link]) -> (List<Region<L>>, 
 }
 
 // Returns the region that a cell is in, or none if it's outside the grid.
-pub fn region_at(ids: Grid<RegionId>, cell: Point) -> RegionId? { try ids.get(cell.x, cell.y) }
+pub fn region_at(ids: Grid<RegionId>, cell: Point) -> RegionId? {
+  claim (result else -1) == id_at(ids, cell.x, cell.y)
+
+  try ids.get(cell.x, cell.y)
+}
 
 // Returns the id of each cell's region. Ids first appear in the order 0, 1, 2 and so on.
 fn region_ids<L: Equal>(grid: Grid<L>, links: [Link]) -> List<RegionId> {

@@ -101,7 +101,9 @@ pub fn Outlines.children(self, region: RegionId) -> List<RegionId> {
 pub fn Outlines.shared_length(self, a: RegionId, b: RegionId) -> Size {
   require a < @regions.size, b < @regions.size
   claim result == borders.chained_length(@chains, min(a, b), max(a, b))
+  claim result == borders.sides_between(@region_ids, a, b)
 
+  proof borders.chains_count_sides(@chains, @region_ids, a, b)
   borders.length_between(@borders, a, b)
 }
 

@@ -1,7 +1,13 @@
 // Adds up the length of border that each pair of regions shares.
 
-import ./chains { Chain }
+part proofs/borders
+
+import ./chains { Chain, are_borders_of }
+import ./geometry { Point }
+import ./grid { Grid }
+import ./paths { Step, id_at, is_straight, is_within, length_of, passes }
 import ./regions { RegionId }
+import ./tallies { tally, tally_adds, tally_of_box, tally_same }
 
 // All the border between two regions, in cell sides. The first has the lower id.
 pub data Border { first: RegionId, second: RegionId, length: Size }
@@ -64,6 +70,24 @@ pub spec fn adds_up(borders: [Border], chains: [Chain]) -> Bool {
 
 pub spec fn chained_length(chains: [Chain], left: Int, right: Int) -> Int {
   chains.sum(chain => if chain.left == left and chain.right == right { chain.length } else { 0 })
+}
+
+// The number of cell sides that have one of these regions on one hand and the other on the other.
+pub spec fn sides_between(ids: Grid<RegionId>, a: Int, b: Int) -> Int {
+  tally(ids.width + 1, ids.height + 1, (x, y) => sides_at(ids, a, b, x, y))
+}
+
+// Of those, the ones at the top and the left of one cell.
+spec fn sides_at(ids: Grid<RegionId>, a: Int, b: Int, x: Int, y: Int) -> Int {
+  (here, above, left) = (id_at(ids, x, y), id_at(ids, x, y - 1), id_at(ids, x - 1, y))
+  if a == b { return 0 }
+  if here == a {
+    Int(above == b) + Int(left == b)
+  } else if here == b {
+    Int(above == a) + Int(left == a)
+  } else {
+    0
+  }
 }
 
 spec fn total(borders: [Border], first: Int, second: Int) -> Int {

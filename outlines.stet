@@ -36,6 +36,7 @@ pub type Outlines<L> {
   pub readonly borders: List<Border>,  // One for each pair of neighbors, in order of their ids.
   region_ids: Grid<RegionId>,
 }
+  claim regions.are_in_reading_order(@regions, @region_ids)
   claim chains.are_borders_of(@chains, @region_ids)
   claim borders.adds_up(@borders, @chains)
 

@@ -26,6 +26,10 @@ pub fn find<L: Equal + Copy>(grid: Grid<L>, links: [Link]) -> (List<Region<L>>, 
   proved require corners.links_only_equals(grid, links)
   claim describes(result.0, result.1, grid)
   claim is_finest_grouping(result.1.cells, grid, links)
+  claim are_in_reading_order(result.0, result.1)
+  claim every region in result.0 {
+    region.outer.is_empty() and region.holes.is_empty() and region.parent is none
+  }
 
   var ids = region_ids(grid, links)
   var regions = List<Region<L>>()
@@ -42,6 +46,19 @@ pub fn find<L: Equal + Copy>(grid: Grid<L>, links: [Link]) -> (List<Region<L>>, 
       every cell, its in ids {
         if its == other { region.label == grid.cells[cell] }
       }
+    }
+
+    invariant every other, region in regions {
+      first = region.start.y * grid.width + region.start.x
+      0 <= region.start.x < grid.width
+        and 0 <= region.start.y < grid.height
+        and first < at
+        and ids[first] == other
+        and every cell in 0..first { ids[cell] < other }
+    }
+
+    invariant every region in regions {
+      region.outer.is_empty() and region.holes.is_empty() and region.parent is none
     }
 
     if id == regions.size {
@@ -183,6 +200,22 @@ pub spec fn describes<L: Equal>(regions: [Region<L>], ids: Grid<RegionId>, grid:
     and every id, region in regions { region.area > 0 and region.area == ids.cells.count_of(id) }
 }
 
+// Each cell is in one of the regions. A region's start is one of its cells, and all the cells
+// before that are in earlier regions.
+pub spec fn are_in_reading_order<L>(regions: [Region<L>], ids: Grid<RegionId>) -> Bool {
+  (every x in 0..ids.width {
+    every y in 0..ids.height { id_at(ids, x, y) < regions.size }
+  }) and every id, region in regions { is_first_cell(region.start, ids, id) }
+}
+
+pub spec fn is_first_cell(cell: Point, ids: Grid<RegionId>, id: Int) -> Bool {
+  id_at(ids, cell.x, cell.y) == id and every x in 0..ids.width {
+    every y in 0..ids.height {
+      if y < cell.y or y == cell.y and x < cell.x { id_at(ids, x, y) < id }
+    }
+  }
+}
+
 // Two cells have the same id exactly if they're connected, by any number of steps. That is, the ids
 // keep connected cells together, and put no cells together that another such numbering could part.
 pub spec fn is_finest_grouping<L: Equal>(ids: [Size], grid: Grid<L>, links: [Link]) -> Bool {
@@ -242,9 +275,11 @@ spec fn is_joined_upward<L: Equal>(
     and (links[at] is not :rising or same_set(sets, runs[above], runs[at - 1]))
 }
 
-// No region has changed its label or its area.
+// No region has changed its label, its area or its start.
 pub spec fn have_same_cells<L>(now: [Region<L>], before: [Region<L>]) -> Bool {
   now.size == before.size and every id, region in now {
-    identical(region.label, before[id].label) and region.area == before[id].area
+    identical(region.label, before[id].label)
+      and region.area == before[id].area
+      and region.start == before[id].start
   }
 }

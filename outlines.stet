@@ -38,6 +38,7 @@ pub type Outlines<L> {
 }
   claim regions.are_in_reading_order(@regions, @region_ids)
   claim chains.are_borders_of(@chains, @region_ids)
+  claim rings.use_each_side_once(@regions, @chains)
   claim borders.adds_up(@borders, @chains)
 
 // Traces a grid in which cells only connect by their sides.

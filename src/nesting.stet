@@ -8,7 +8,7 @@ type Enclosure { region: RegionId, hole: Size }
 
 // Sets each region's parent, and lists it in the parent's hole. The rings must be assembled.
 pub fn nest<L>(edit regions: [Region<L>], chains: [Chain]) {
-  claim have_same_cells(regions, old regions)
+  claim have_same_cells(regions, old regions) and have_same_rings(regions, old regions)
 
   // Two regions can't each be in a hole of the other, so a chain borders one hole at most.
   var hole_of_chain = List<Enclosure?>.filled(chains.size, none)
@@ -24,6 +24,8 @@ pub fn nest<L>(edit regions: [Region<L>], chains: [Chain]) {
   // two are side by side in the same place.
   var enclosures = List<Enclosure?>()
   for id in 0..regions.size {
+    invariant have_same_cells(regions, old regions) and have_same_rings(regions, old regions)
+
     top = regions[id].outer[0]
     above = top.opposite().region(chains)
     enclosure = hole_of_chain[top.chain]
@@ -34,5 +36,12 @@ pub fn nest<L>(edit regions: [Region<L>], chains: [Chain]) {
       regions[id].parent = region
       regions[region].holes[hole].regions.push(id)
     }
+  }
+}
+
+pub spec fn have_same_rings<L>(now: [Region<L>], before: [Region<L>]) -> Bool {
+  now.size == before.size and every id, region in now {
+    region.outer == before[id].outer
+      and region.holes.map(hole => hole.ring) == before[id].holes.map(hole => hole.ring)
   }
 }

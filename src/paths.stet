@@ -98,6 +98,13 @@ pub spec fn is_within(path: [Point], width: Int, height: Int) -> Bool {
   path.all(point => 0 <= point.x <= width and 0 <= point.y <= height)
 }
 
+internal proof fn passes_its_lines(path: [Point], at: Int, step: Step) {
+  require 0 < at < path.size, step.is_between(path[at - 1], path[at])
+  claim passes(path, step) > 0
+
+  if at < path.size - 1 { passes_its_lines(path[..path.size - 1], at, step) }
+}
+
 internal proof fn passes_joined(a: [Point], b: [Point], step: Step) {
   require a.size > 0, b.size > 0
   claim passes(a + b, step)

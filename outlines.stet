@@ -39,6 +39,7 @@ pub type Outlines<L> {
   claim regions.are_in_reading_order(@regions, @region_ids)
   claim chains.are_borders_of(@chains, @region_ids)
   claim rings.use_each_side_once(@regions, @chains)
+  claim @regions.all(region => rings.has_closed_rings(region, @chains))
   claim borders.adds_up(@borders, @chains)
 
 // Traces a grid in which cells only connect by their sides.
@@ -113,13 +114,18 @@ pub fn Outlines.shared_length(self, a: RegionId, b: RegionId) -> Size {
 // point at each turn and each junction. The outer one runs clockwise, and holes counterclockwise.
 pub fn Outlines.polygon<L: Copy>(self, region: RegionId) -> Polygon<L> {
   require region < @regions.size
+  claim @is_polygon_of(result, region)
 
-  polygons.of_region(@regions[region], @chains)
+  drawn = polygons.of_region(@regions[region], @chains)
+  proof polygons.drawn_is_outline(drawn, @regions, region, @chains, @region_ids)
+  drawn
 }
 
 // Returns every region's polygon, in the order of the regions.
 pub fn Outlines.polygons<L: Copy>(self) -> List<Polygon<L>> {
-  @regions.map(region => polygons.of_region(region, @chains))
+  claim result.size == @regions.size and every id, polygon in result { @is_polygon_of(polygon, id) }
+
+  List.filled_by(@regions.size, id => @polygon(id))
 }
 
 // Paints polygons into a new grid. A polygon covers the cells that are inside an odd number of its
@@ -149,4 +155,10 @@ pub fn paint<L: Copy>(
 spec fn Outlines.has_regions_of<L: Equal>(self, labels: Grid<L>, links: [Link]) -> Bool {
   regions.describes(@regions, @region_ids, labels)
     and regions.is_finest_grouping(@region_ids.cells, labels, links)
+}
+
+spec fn Outlines.is_polygon_of(self, polygon: Polygon<L>, id: Int) -> Bool {
+  0 <= id < @regions.size
+    and identical(polygon.label, @regions[id].label)
+    and polygons.is_outline_of(polygon, @region_ids, id)
 }

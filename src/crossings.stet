@@ -112,11 +112,11 @@ pub spec fn covers<L>(polygon: Polygon<L>, x: Int, y: Int) -> Bool {
     == 1
 }
 
-spec fn edges_left_of(contour: [Point], x: Int, y: Int) -> Int {
+pub spec fn edges_left_of(contour: [Point], x: Int, y: Int) -> Int {
   range_list(0, contour.size).count(edge => is_left_of(contour, edge, x, y))
 }
 
-spec fn is_left_of(contour: [Point], edge: Int, x: Int, y: Int) -> Bool {
+pub spec fn is_left_of(contour: [Point], edge: Int, x: Int, y: Int) -> Bool {
   (from, to) = (contour[edge], contour[if edge + 1 == contour.size { 0 } else { edge + 1 }])
   from.x <= x and (from.y <= y) != (to.y <= y)
 }

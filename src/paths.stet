@@ -111,6 +111,13 @@ internal proof fn passes_joined(a: [Point], b: [Point], step: Step) {
     == passes(a, step) + Int(step.is_between(a[a.size - 1], b[0])) + passes(b, step)
 }
 
+internal proof fn passes_extended(a: [Point], b: [Point], step: Step) {
+  require b.size > 0
+  claim passes(a + b, step) == passes(a + [b[0]], step) + passes(b, step)
+
+  if a.size > 0 { passes_joined(a, b, step) }
+}
+
 internal proof fn passes_reversed(path: [Point], step: Step) {
   claim passes(path.reversed(), step) == passes(path, step.back())
 

@@ -1,9 +1,15 @@
 // A region's outline as plain points, which no longer needs the chains.
 
-import ./chains { Chain }
+part proofs/polygons
+
+import ./chains { Chain, are_borders_of }
+import ./crossings { covers, edges_left_of, is_inside, is_left_of }
 import ./geometry { Point }
-import ./regions { Region }
-import ./rings { Ring }
+import ./grid { Grid }
+import ./paths { Step, id_at, is_within, passes }
+import ./regions { Region, RegionId }
+import ./rings { Ring, Side, has_closed_rings, is_closed, next_in, use_each_side_once }
+import ./winding { ring_passes, ring_winding }
 
 // A closed path along the lines between cells. Its last point joins its first.
 pub type Contour = List<Point> where is_rectilinear(it), "has a slanted edge"
@@ -22,6 +28,9 @@ pub fn after(points: [Point], at: Size) -> Point {
 }
 
 pub fn of_region<L: Copy>(region: Region<L>, chains: [Chain]) -> Polygon<L> {
+  proved require has_closed_rings(region, chains) and chains.all(chain => chain.points.size >= 2)
+  claim is_drawn_from(result, region, chains)
+
   Polygon {
     label: region.label,
     outer: contour(region.outer, chains),
@@ -32,12 +41,45 @@ pub fn of_region<L: Copy>(region: Region<L>, chains: [Chain]) -> Polygon<L> {
 // Junctions are kept even where the ring goes straight on. Neighbors then have the same points
 // along their border, so no sliver opens between them when a map is projected.
 fn contour(ring: Ring, chains: [Chain]) -> Contour {
+  proved require is_closed(ring, chains) and chains.all(chain => chain.points.size >= 2)
+  claim follows(result, ring, chains)
+
   var points = List<Point>()
-  for side in ring {
-    for n in 0..chains[side.chain].points.size - 1 { points.push(side.point(chains, n)) }
+  for done, side in ring {
+    spec reached = ring[if done == ring.size { 0 } else { done }].path(chains)[0]
+
+    invariant (points + [reached])[0] == ring[0].path(chains)[0] and points.size >= done
+    invariant points.all(point => is_on_a_chain(point, chains))
+    invariant every step: Step {
+      passes(points + [reached], step) == ring_passes(ring[..done], chains, step)
+    }
+
+    spec before = points
+    spec path = side.path(chains)
+    for n in 0..chains[side.chain].points.size - 1 {
+      invariant points == before + path[..n]
+
+      points.push(side.point(chains, n))
+    }
+
+    prove side.joins(next_in(ring, done), chains)
+    prove points + [next_in(ring, done).path(chains)[0]] == before + path
+    prove path.all(point => is_on_a_chain(point, chains))
+    prove every step: Step {
+      passes(before + path, step) == passes(before + [path[0]], step) + side.passes(chains, step)
+    } by {
+      paths.passes_extended(before, path, step)
+      rings.passes_its_path(side, chains, step)
+    }
   }
 
   first = points.find_min_by(point => (point.y, point.x)) else panic("a ring isn't empty")
+  prove every step: Step {
+    passes(closed(points[first..] + points[..first]), step) == passes(closed(points), step)
+  } by {
+    passes_rotated(points, first, step)
+  }
+
   points[first..] + points[..first]
 }
 
@@ -54,4 +96,22 @@ fn enclosed_area(points: Contour) -> i128 {
   }
 
   signed.abs()
+}
+
+// The polygon covers this region's cells and no others. Its contours take each of the region's
+// cracks once, with the region on their right, and take no other step.
+pub spec fn is_outline_of<L>(polygon: Polygon<L>, ids: Grid<RegionId>, id: Int) -> Bool {
+  is_inside(polygon, ids.width, ids.height)
+    and (every x in 0..ids.width {
+      every y in 0..ids.height { covers(polygon, x, y) == (id_at(ids, x, y) == id) }
+    })
+    and every step: Step {
+      passes(closed(polygon.outer), step) + polygon.holes.sum(hole => passes(closed(hole), step))
+        == Int(step.right(ids) == id and step.left(ids) != id)
+    }
+}
+
+// A contour as a path that ends where it began.
+pub spec fn closed(points: [Point]) -> [Point] {
+  if points.is_empty() { [] } else { points + [points[0]] }
 }

@@ -304,11 +304,15 @@ pub spec fn next_in(ring: [Side], at: Int) -> Side {
   ring[if at + 1 == ring.size { 0 } else { at + 1 }]
 }
 
-// Each side has this region on its right, and ends where the next begins.
-pub spec fn is_ring_of(ring: [Side], id: Int, chains: [Chain]) -> Bool {
+// Each side ends where the next begins.
+pub spec fn is_closed(ring: [Side], chains: [Chain]) -> Bool {
   ring.size > 0 and every at, side in ring {
-    side.owner(chains) == id and side.joins(next_in(ring, at), chains)
+    side.chain < chains.size and side.joins(next_in(ring, at), chains)
   }
+}
+
+pub spec fn has_closed_rings<L>(region: Region<L>, chains: [Chain]) -> Bool {
+  is_closed(region.outer, chains) and region.holes.all(hole => is_closed(hole.ring, chains))
 }
 
 internal spec fn Side.joins(self, next: Side, chains: [Chain]) -> Bool {
@@ -335,14 +339,16 @@ internal spec fn goes_round(
   ids: Grid<RegionId>,
   links: [Link],
 ) -> Bool {
-  is_ring_of(ring, id, chains) and every at, side in ring {
-    stays_clear_of_link(
-      side.opposite().opening(chains),
-      next_in(ring, at).opening(chains),
-      ids,
-      links,
-    )
-  }
+  is_closed(ring, chains)
+    and ring.all(side => side.owner(chains) == id)
+    and every at, side in ring {
+      stays_clear_of_link(
+        side.opposite().opening(chains),
+        next_in(ring, at).opening(chains),
+        ids,
+        links,
+      )
+    }
 }
 
 // Of two steps from one point, neither is across a link from the other.

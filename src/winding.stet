@@ -1,0 +1,228 @@
+// How many times a path goes clockwise round a cell. None of this is built.
+//
+// That number only changes where you cross the path, and so the steps that a region's rings take
+// decide which cells they enclose.
+
+import ./chains { Chain, are_borders_of }
+import ./geometry { Point }
+import ./grid { Grid }
+import ./paths { Step, id_at, is_within, passes }
+import ./regions { Region, RegionId }
+import ./rings { Side, is_closed, use_each_side_once, uses }
+
+// The lines to the left of the cell that go up, less those that go down.
+pub spec fn winding(path: [Point], x: Int, y: Int) -> Int {
+  if path.size < 2 { return 0 }
+  last = path.size - 1
+  winding(path[..last], x, y) + line_winding(path[last - 1], path[last], x, y)
+}
+
+pub spec fn line_winding(from: Point, to: Point, x: Int, y: Int) -> Int {
+  if from.x <= x { Int(to.y <= y) - Int(from.y <= y) } else { 0 }
+}
+
+pub spec fn is_unslanted(path: [Point]) -> Bool {
+  every at in 1..path.size { path[at - 1].x == path[at].x or path[at - 1].y == path[at].y }
+}
+
+// The step up the left side of a cell, which has that cell on its right.
+internal spec fn up_left(x: Int, y: Int) -> Step { Step { x, y: y + 1, heading: :north } }
+
+pub proof fn changes_at_left(path: [Point], x: Int, y: Int) {
+  require is_unslanted(path)
+  claim winding(path, x, y) - winding(path, x - 1, y)
+    == passes(path, up_left(x, y)) - passes(path, up_left(x, y).back())
+
+  if path.size >= 2 { changes_at_left(path[..path.size - 1], x, y) }
+}
+
+pub proof fn starts_at_zero(path: [Point], width: Int, height: Int, x: Int, y: Int) {
+  require is_within(path, width, height), x < 0 or y < 0
+  claim winding(path, x, y) == 0
+
+  if path.size >= 2 { starts_at_zero(path[..path.size - 1], width, height, x, y) }
+}
+
+spec fn side_winding(side: Side, chains: [Chain], x: Int, y: Int) -> Int {
+  if side.chain >= chains.size { return 0 }
+  forward = winding(chains[side.chain].points, x, y)
+  if side.is_reversed { -forward } else { forward }
+}
+
+pub spec fn ring_winding(ring: [Side], chains: [Chain], x: Int, y: Int) -> Int {
+  ring.sum(side => side_winding(side, chains, x, y))
+}
+
+internal spec fn ring_passes(ring: [Side], chains: [Chain], step: Step) -> Int {
+  ring.sum(side => side.passes(chains, step))
+}
+
+// The times that a ring takes a step, less the times that it takes it backward.
+internal spec fn ring_flow(ring: [Side], chains: [Chain], step: Step) -> Int {
+  ring_passes(ring, chains, step) - ring_passes(ring, chains, step.back())
+}
+
+pub proof fn ring_changes_at_left(
+  ring: [Side],
+  chains: [Chain],
+  ids: Grid<RegionId>,
+  x: Int,
+  y: Int,
+) {
+  require are_borders_of(chains, ids)
+  claim ring_winding(ring, chains, x, y) - ring_winding(ring, chains, x - 1, y)
+    == ring_flow(ring, chains, up_left(x, y))
+
+  if ring.last() is some(side) {
+    ring_changes_at_left(ring[..ring.size - 1], chains, ids, x, y)
+    if side.chain < chains.size {
+      prove chains[side.chain].is_border_in(ids)
+      changes_at_left(chains[side.chain].points, x, y)
+    }
+  }
+}
+
+pub proof fn ring_starts_at_zero(
+  ring: [Side],
+  chains: [Chain],
+  ids: Grid<RegionId>,
+  x: Int,
+  y: Int,
+) {
+  require are_borders_of(chains, ids), x < 0 or y < 0
+  claim ring_winding(ring, chains, x, y) == 0
+
+  if ring.last() is some(side) {
+    ring_starts_at_zero(ring[..ring.size - 1], chains, ids, x, y)
+    if side.chain < chains.size {
+      prove chains[side.chain].is_border_in(ids)
+      starts_at_zero(chains[side.chain].points, ids.width, ids.height, x, y)
+    }
+  }
+}
+
+// The side that takes a step, if that's a crack.
+internal spec fn side_taking(chains: [Chain], step: Step) -> Side {
+  opaque
+
+  match chains.find_where(chain => chain.takes(step) > 0) {
+    some(at) => Side { chain: Size(at), is_reversed: passes(chains[at].points, step) == 0 }
+    none => Side { chain: 0, is_reversed: false }
+  }
+}
+
+internal proof fn one_side_takes(chains: [Chain], ids: Grid<RegionId>, step: Step) {
+  require are_borders_of(chains, ids)
+
+  spec taker = side_taking(chains, step)
+  claim every side: Side {
+    side.passes(chains, step) == Int(step.is_crack(ids) and side == taker)
+  }
+
+  claim if step.is_crack(ids) { taker.owner(chains) == step.right(ids) }
+
+  unfold side_taking(chains, step)
+  prove chains.sum(chain => chain.takes(step)) == Int(step.is_crack(ids))
+  if chains.find_where(chain => chain.takes(step) > 0) is some(at) {
+    sum_without(chains, at, chain => chain.takes(step))
+    prove chains.without(at).sum(chain => chain.takes(step)) >= 0
+    prove chains[at].takes(step) == 1 and step.is_crack(ids)
+    prove every chain in chains.without(at) { chain.takes(step) == 0 }
+    prove every other, chain in chains { other == at or chain.takes(step) == 0 } by {
+      prove other == at or chain == chains.without(at)[if other < at { other } else { other - 1 }]
+    }
+
+    prove chains[at].is_border_in(ids)
+  }
+}
+
+internal proof fn ring_passes_by_one_side(
+  ring: [Side],
+  chains: [Chain],
+  ids: Grid<RegionId>,
+  step: Step,
+) {
+  require are_borders_of(chains, ids)
+  claim ring_passes(ring, chains, step)
+    == if step.is_crack(ids) { ring.count_of(side_taking(chains, step)) } else { 0 }
+
+  one_side_takes(chains, ids, step)
+  if ring.size > 0 {
+    ring_passes_by_one_side(ring[..ring.size - 1], chains, ids, step)
+  }
+}
+
+// Between them, a region's rings take each of its cracks once, and keep it on their right.
+internal proof fn rings_take_each_crack<L>(
+  regions: [Region<L>],
+  id: Int,
+  chains: [Chain],
+  ids: Grid<RegionId>,
+  step: Step,
+) {
+  require are_borders_of(chains, ids),
+    chains.size < 1 << 56,
+    use_each_side_once(regions, chains),
+    0 <= id < regions.size
+  claim ring_passes(regions[id].outer, chains, step)
+      + regions[id].holes.sum(hole => ring_passes(hole.ring, chains, step))
+    == Int(step.right(ids) == id and step.left(ids) != id)
+
+  (region, taker) = (regions[id], side_taking(chains, step))
+  one_side_takes(chains, ids, step)
+  ring_passes_by_one_side(region.outer, chains, ids, step)
+  prove every hole in region.holes {
+    ring_passes(hole.ring, chains, step)
+      == if step.is_crack(ids) { hole.ring.count_of(taker) } else { 0 }
+  } by {
+    ring_passes_by_one_side(hole.ring, chains, ids, step)
+  }
+
+  prove uses(region, taker) == Int(taker.owner(chains) == id)
+  cases step.is_crack(ids)
+}
+
+// So they go round each of its cells once, and round no other cell.
+pub proof fn rings_enclose_region<L>(
+  regions: [Region<L>],
+  id: Int,
+  chains: [Chain],
+  ids: Grid<RegionId>,
+  x: Int,
+  y: Int,
+) {
+  require are_borders_of(chains, ids),
+    chains.size < 1 << 56,
+    use_each_side_once(regions, chains),
+    0 <= id < regions.size
+  decreases max(x + 1, 0)
+  claim ring_winding(regions[id].outer, chains, x, y)
+      + regions[id].holes.sum(hole => ring_winding(hole.ring, chains, x, y))
+    == Int(id_at(ids, x, y) == id)
+
+  (region, step) = (regions[id], up_left(x, y))
+  if x < 0 {
+    ring_starts_at_zero(region.outer, chains, ids, x, y)
+    prove every hole in region.holes { ring_winding(hole.ring, chains, x, y) == 0 } by {
+      ring_starts_at_zero(hole.ring, chains, ids, x, y)
+    }
+
+    return
+  }
+
+  rings_enclose_region(regions, id, chains, ids, x - 1, y)
+  rings_take_each_crack(regions, id, chains, ids, step)
+  rings_take_each_crack(regions, id, chains, ids, step.back())
+  ring_changes_at_left(region.outer, chains, ids, x, y)
+  prove every hole in region.holes {
+    ring_winding(hole.ring, chains, x, y) + ring_passes(hole.ring, chains, step.back())
+      == ring_winding(hole.ring, chains, x - 1, y) + ring_passes(hole.ring, chains, step)
+  } by {
+    ring_changes_at_left(hole.ring, chains, ids, x, y)
+  }
+
+  prove region.holes.sum(hole => ring_winding(hole.ring, chains, x, y))
+      + region.holes.sum(hole => ring_passes(hole.ring, chains, step.back()))
+    == region.holes.sum(hole => ring_winding(hole.ring, chains, x - 1, y))
+      + region.holes.sum(hole => ring_passes(hole.ring, chains, step))
+}

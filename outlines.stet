@@ -153,9 +153,14 @@ pub fn paint<L: Copy>(
 }
 
 spec fn Outlines.has_regions_of<L: Equal>(self, labels: Grid<L>, links: [Link]) -> Bool {
-  regions.describes(@regions, @region_ids, labels)
-    and regions.is_finest_grouping(@region_ids.cells, labels, links)
+  @describes(labels) and regions.is_finest_grouping(@region_ids.cells, labels, links)
 }
+
+internal spec fn Outlines.describes<L: Equal>(self, labels: Grid<L>) -> Bool {
+  regions.describes(@regions, @region_ids, labels)
+}
+
+internal spec fn Outlines.ids(self) -> Grid<RegionId> { @region_ids }
 
 spec fn Outlines.is_polygon_of(self, polygon: Polygon<L>, id: Int) -> Bool {
   0 <= id < @regions.size

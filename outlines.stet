@@ -6,6 +6,7 @@ import ./src/borders
 import ./src/chains
 import ./src/corners { Link }
 import ./src/crossings
+import ./src/enclosing
 import ./src/geometry
 import ./src/grid
 import ./src/nesting
@@ -40,6 +41,7 @@ pub type Outlines<L> {
   claim chains.are_borders_of(@chains, @region_ids)
   claim rings.use_each_side_once(@regions, @chains)
   claim @regions.all(region => rings.has_closed_rings(region, @chains))
+  claim @regions.all(region => enclosing.has_rings_the_right_way(region, @chains, @region_ids))
   claim borders.adds_up(@borders, @chains)
 
 // Traces a grid in which cells only connect by their sides.
@@ -67,6 +69,12 @@ fn trace_with_links<L: Equal + Copy>(labels: Grid<L>, links: [Link]) -> Outlines
   var (found, region_ids) = regions.find(labels, links)
   followed = chains.follow_cracks(region_ids)
   rings.assemble(edit found, followed, region_ids, links)
+  prove every id, region in found {
+    enclosing.has_rings_the_right_way(region, followed, region_ids)
+  } by {
+    enclosing.rings_run_the_right_way(found, id, followed, region_ids, labels, links)
+  }
+
   nesting.nest(edit found, followed)
   Outlines { regions: found, borders: borders.measure(followed), chains: followed, region_ids }
 }

@@ -73,14 +73,14 @@ pub fn apart<L: Equal>(grid: Grid<L>) -> List<Link> {
   List.filled(grid.cells.size, Link.unlinked)
 }
 
-// Each cell has a link, and the two cells that it connects have the same label.
+// Each cell has a link. The two cells that it connects share a corner, and have the same label.
 pub spec fn links_only_equals<L: Equal>(grid: Grid<L>, links: [Link]) -> Bool {
   links.size == grid.cells.size and every at, link in links {
     above = at - grid.width
     match link {
       :unlinked => true
-      :falling => above > 0 and grid.cells[above - 1] == grid.cells[at]
-      :rising => above > 0 and grid.cells[above] == grid.cells[at - 1]
+      :falling => above > 0 and at % grid.width > 0 and grid.cells[above - 1] == grid.cells[at]
+      :rising => above > 0 and at % grid.width > 0 and grid.cells[above] == grid.cells[at - 1]
     }
   }
 }

@@ -1,12 +1,14 @@
 // Groups a grid's cells into regions.
 
+part proofs/regions
+
 import graph { UnionFind }
 
 import ./corners { Link }
 import ./geometry { Point }
 import ./grid { Grid }
 import ./paths { id_at }
-import ./rings { Hole, Ring }
+import ./rings { Hole, Ring, link_between_equals }
 
 // A position in the list of regions, which are in the reading order of their first cells.
 pub type RegionId = Size

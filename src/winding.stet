@@ -36,6 +36,22 @@ pub proof fn changes_at_left(path: [Point], x: Int, y: Int) {
   if path.size >= 2 { changes_at_left(path[..path.size - 1], x, y) }
 }
 
+// The two ends of a closed path cancel out.
+proof fn changes_at_top(path: [Point], x: Int, y: Int) {
+  require is_unslanted(path), path.size > 0
+
+  spec top = Step { x, y, heading: :east }
+  spec first = path[0]
+  spec last = path[path.size - 1]
+  claim winding(path, x, y) - winding(path, x, y - 1)
+    == passes(path, top)
+      - passes(path, top.back())
+      + Int(last.y == y and last.x <= x)
+      - Int(first.y == y and first.x <= x)
+
+  if path.size >= 2 { changes_at_top(path[..path.size - 1], x, y) }
+}
+
 pub proof fn starts_at_zero(path: [Point], width: Int, height: Int, x: Int, y: Int) {
   require is_within(path, width, height), x < 0 or y < 0
   claim winding(path, x, y) == 0
@@ -79,6 +95,46 @@ pub proof fn ring_changes_at_left(
       prove chains[side.chain].is_border_in(ids)
       changes_at_left(chains[side.chain].points, x, y)
     }
+  }
+}
+
+pub proof fn ring_changes_at_top(
+  ring: [Side],
+  chains: [Chain],
+  ids: Grid<RegionId>,
+  x: Int,
+  y: Int,
+) {
+  require are_borders_of(chains, ids), is_closed(ring, chains)
+  claim ring_winding(ring, chains, x, y) - ring_winding(ring, chains, x, y - 1)
+    == ring_flow(ring, chains, Step { x, y, heading: :east })
+
+  sides_change_at_top(ring, ring.size, chains, ids, x, y)
+}
+
+proof fn sides_change_at_top(
+  ring: [Side],
+  count: Int,
+  chains: [Chain],
+  ids: Grid<RegionId>,
+  x: Int,
+  y: Int,
+) {
+  require are_borders_of(chains, ids), is_closed(ring, chains), 0 <= count <= ring.size
+
+  spec first = ring[0].opening(chains)
+  spec next = ring[if count == ring.size { 0 } else { count }].opening(chains)
+  claim ring_winding(ring[..count], chains, x, y) - ring_winding(ring[..count], chains, x, y - 1)
+    == ring_flow(ring[..count], chains, Step { x, y, heading: :east })
+      + Int(next.y == y and next.x <= x)
+      - Int(first.y == y and first.x <= x)
+
+  if count > 0 {
+    side = ring[count - 1]
+    sides_change_at_top(ring, count - 1, chains, ids, x, y)
+    prove side.chain < chains.size and side.joins(rings.next_in(ring, count - 1), chains)
+    prove chains[side.chain].is_border_in(ids)
+    changes_at_top(chains[side.chain].points, x, y)
   }
 }
 

@@ -38,6 +38,7 @@ pub type Outlines<L> {
   region_ids: Grid<RegionId>,
 }
   claim regions.are_in_reading_order(@regions, @region_ids)
+  claim every id, region in @regions { region.area == @region_ids.cells.count_of(id) }
   claim chains.are_borders_of(@chains, @region_ids)
   claim rings.use_each_side_once(@regions, @chains)
   claim @regions.all(region => rings.has_closed_rings(region, @chains))
@@ -126,6 +127,7 @@ pub fn Outlines.polygon<L: Copy>(self, region: RegionId) -> Polygon<L> {
 
   drawn = polygons.of_region(@regions[region], @chains)
   proof polygons.drawn_is_outline(drawn, @regions, region, @chains, @region_ids)
+  proof polygons.area_is_cell_count(drawn, @regions, region, @chains, @region_ids)
   drawn
 }
 
@@ -174,4 +176,5 @@ spec fn Outlines.is_polygon_of(self, polygon: Polygon<L>, id: Int) -> Bool {
   0 <= id < @regions.size
     and identical(polygon.label, @regions[id].label)
     and polygons.is_outline_of(polygon, @region_ids, id)
+    and polygons.exact_area(polygon) == @regions[id].area
 }

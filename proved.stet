@@ -1,7 +1,7 @@
 // The spec's promises that take more than one call to state. Each function makes the real calls,
 // and is proved to return true.
 
-import ./outlines { Grid, Outlines, Polygon }
+import ./outlines { Grid, Outlines, Polygon, RegionId }
 import ./src/crossings { covers }
 import ./src/painting { layers }
 import ./src/paths { id_at }
@@ -21,6 +21,14 @@ pub fn ranked_trace_paints_back<L: Equal + Copy, Rank: Ordered>(
   claim result
 
   paints_back(outlines.trace_connecting_corners(labels, rank), labels)
+}
+
+// A polygon's area, which is worked out from its points, is the number of cells in its region.
+pub fn area_is_cell_count<L: Copy>(traced: Outlines<L>, region: RegionId) -> Int {
+  require region < traced.regions.size
+  claim result == traced.regions[region].area and result == traced.ids().cells.count_of(region)
+
+  traced.polygon(region).area()
 }
 
 fn paints_back<L: Equal + Copy>(traced: Outlines<L>, labels: Grid<L>) -> Bool {

@@ -1,14 +1,16 @@
 // A region's outline as plain points, which no longer needs the chains.
 
-part proofs/polygons
+part proofs/areas, proofs/polygons
 
 import ./chains { Chain, are_borders_of }
 import ./crossings { covers, edges_left_of, is_inside, is_left_of }
+import ./enclosing { encloses_regions, has_rings_the_right_way }
 import ./geometry { Point }
 import ./grid { Grid }
 import ./paths { Step, id_at, is_within, passes }
 import ./regions { Region, RegionId }
 import ./rings { Ring, Side, has_closed_rings, is_closed, next_in, use_each_side_once }
+import ./tallies { tally, tally_adds, tally_of_box, tally_same }
 import ./winding { ring_passes, ring_winding }
 
 // A closed path along the lines between cells. Its last point joins its first.
@@ -85,13 +87,20 @@ fn contour(ring: Ring, chains: [Chain]) -> Contour {
 
 // Returns the area inside the outer contour, less that of the holes, from the points alone.
 pub fn Polygon.area(self) -> Int {
+  claim result == exact_area(self)
+
   Int(enclosed_area(@outer) - @holes.sum(hole => enclosed_area(hole)))
 }
 
 // A long, thin shape has a small area, which is the difference of terms that an Int can't hold.
 fn enclosed_area(points: Contour) -> i128 {
+  claim result == signed_area(closed(points)).abs()
+
   var signed: i128 = 0
   for at, from in points {
+    invariant points.is_empty() and signed == 0
+      or points.size > 0 and signed == signed_area(closed(points)[..at + 1])
+
     signed += i128(from.x) * (i128(after(points, at).y) - from.y)
   }
 
@@ -109,6 +118,18 @@ pub spec fn is_outline_of<L>(polygon: Polygon<L>, ids: Grid<RegionId>, id: Int) 
       passes(closed(polygon.outer), step) + polygon.holes.sum(hole => passes(closed(hole), step))
         == Int(step.right(ids) == id and step.left(ids) != id)
     }
+}
+
+pub spec fn exact_area<L>(polygon: Polygon<L>) -> Int {
+  signed_area(closed(polygon.outer)).abs()
+    - polygon.holes.sum(hole => signed_area(closed(hole)).abs())
+}
+
+// The shoelace formula, for a path with no slanted line. It's positive if the path runs clockwise.
+spec fn signed_area(path: [Point]) -> Int {
+  if path.size < 2 { return 0 }
+  last = path.size - 1
+  signed_area(path[..last]) + path[last - 1].x * (path[last].y - path[last - 1].y)
 }
 
 // A contour as a path that ends where it began.

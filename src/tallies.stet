@@ -26,6 +26,43 @@ pub proof fn tally_adds(
   claim tally(width, height, both) == tally(width, height, a) + tally(width, height, b)
 }
 
+pub proof fn tally_keeps_sign(width: Int, height: Int, sign: Int, amount: fn(Int, Int) -> Int) {
+  require every x in 0..width {
+    every y in 0..height { amount(x, y) == 0 or amount(x, y) == sign }
+  }
+
+  claim if sign >= 0 {
+    tally(width, height, amount) >= 0
+  } else {
+    tally(width, height, amount) <= 0
+  }
+}
+
+// Counting the rows' cells that have a value is the same as counting it in one list of them all.
+pub proof fn tally_counts(
+  cells: [Size],
+  width: Int,
+  height: Int,
+  value: Int,
+  amount: fn(Int, Int) -> Int,
+) {
+  require width >= 0, height >= 0, height * width <= cells.size
+  require every x in 0..width {
+    every y in 0..height { amount(x, y) == Int(cells[y * width + x] == value) }
+  }
+
+  claim tally(width, height, amount) == cells[..height * width].count(cell => cell == value)
+
+  if height > 0 {
+    (y, start) = (height - 1, (height - 1) * width)
+    tally_counts(cells, width, y, value, amount)
+    prove every done in 0..width + 1 {
+      range_list(0, done).sum(x => amount(x, y)) + cells[..start].count(cell => cell == value)
+        == cells[..start + done].count(cell => cell == value)
+    }
+  }
+}
+
 // An amount that's the same all over a box, and 0 outside it.
 pub proof fn tally_of_box(
   width: Int,

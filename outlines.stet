@@ -43,6 +43,7 @@ pub type Outlines<L> {
   claim rings.use_each_side_once(@regions, @chains)
   claim @regions.all(region => rings.has_closed_rings(region, @chains))
   claim @regions.all(region => enclosing.has_rings_the_right_way(region, @chains, @region_ids))
+  claim nesting.lists_children(@regions)
   claim borders.adds_up(@borders, @chains)
 
 // Traces a grid in which cells only connect by their sides.
@@ -94,6 +95,10 @@ pub fn Outlines.region_at(self, x: Int, y: Int) -> RegionId? {
 
 // Returns the regions that nothing surrounds, in order of id.
 pub fn Outlines.roots(self) -> List<RegionId> {
+  claim result.is_sorted() and every id: RegionId {
+    result.count_of(id) == Int(id < @regions.size and @regions[id].parent is none)
+  }
+
   var roots = List<RegionId>()
   for id, region in @regions {
     if region.parent is none { roots.push(id) }
@@ -105,8 +110,19 @@ pub fn Outlines.roots(self) -> List<RegionId> {
 // Returns the regions whose parent this one is, in order of id.
 pub fn Outlines.children(self, region: RegionId) -> List<RegionId> {
   require region < @regions.size
+  claim result.is_sorted() and every id: RegionId {
+    result.count_of(id) == Int(id < @regions.size and @regions[id].parent == region)
+  }
 
-  @regions[region].holes.flat_map(hole => hole.regions).sorted()
+  holes = @regions[region].holes
+  prove every id: RegionId {
+    holes.flat_map(hole => hole.regions).count_of(id)
+      == holes.sum(hole => hole.regions.count_of(id))
+  } by {
+    nesting.count_in_holes(holes, id)
+  }
+
+  holes.flat_map(hole => hole.regions).sorted()
 }
 
 // Returns the number of cell sides between two regions. It's 0 if they only touch at a corner.

@@ -6,6 +6,7 @@ import ./chains { Chain, ChainId, are_borders_of }
 import ./corners { Link }
 import ./geometry { Heading, Point }
 import ./grid { Grid }
+import ./nesting { is_below_earlier }
 import ./paths { Step, id_at, passes, step_toward }
 import ./regions {
   Region, RegionId, are_in_reading_order, have_same_cells, is_first_cell, region_at,
@@ -45,6 +46,7 @@ pub fn assemble<L>(edit regions: [Region<L>], chains: [Chain], ids: Grid<RegionI
   proved require every region in regions { region.outer.is_empty() and region.holes.is_empty() }
   claim have_same_cells(regions, old regions)
   claim use_each_side_once(regions, chains)
+  claim every id, region in regions { is_below_earlier(region, id, chains) }
   claim every id, region in regions {
     has_rings_of(region, id, chains, ids, links) and begins_on_top(region, chains)
   }
@@ -70,7 +72,9 @@ pub fn assemble<L>(edit regions: [Region<L>], chains: [Chain], ids: Grid<RegionI
 
     invariant every other, region in regions {
       if other < id {
-        has_rings_of(region, other, chains, ids, links) and begins_on_top(region, chains)
+        has_rings_of(region, other, chains, ids, links)
+          and begins_on_top(region, chains)
+          and is_below_earlier(region, other, chains)
       } else {
         region.outer.is_empty() and region.holes.is_empty()
       }

@@ -14,6 +14,7 @@ import ./src/painting
 import ./src/polygons
 import ./src/regions
 import ./src/rings
+import ./src/walls
 
 pub type Border = borders.Border
 pub type Chain = chains.Chain
@@ -43,6 +44,7 @@ pub type Outlines<L> {
   claim rings.use_each_side_once(@regions, @chains)
   claim @regions.all(region => rings.has_closed_rings(region, @chains))
   claim @regions.all(region => enclosing.has_rings_the_right_way(region, @chains, @region_ids))
+  claim walls.are_nearest_walls(@regions, @region_ids)
   claim nesting.lists_children(@regions)
   claim borders.adds_up(@borders, @chains)
 
@@ -77,7 +79,10 @@ fn trace_with_links<L: Equal + Copy>(labels: Grid<L>, links: [Link]) -> Outlines
     enclosing.rings_run_the_right_way(found, id, followed, region_ids, labels, links)
   }
 
+  spec assembled = found
   nesting.nest(edit found, followed)
+  proof regions.linked_cells_share_region(region_ids, labels, links)
+  proof walls.parents_are_nearest_walls(found, assembled, followed, region_ids, links)
   Outlines { regions: found, borders: borders.measure(followed), chains: followed, region_ids }
 }
 

@@ -34,18 +34,28 @@ pub spec fn has_rings_the_right_way<L>(
     and region.holes.all(hole => encloses_regions(hole.ring, chains, ids, -1))
 }
 
-spec fn is_level(ring: [Side], chains: [Chain], ids: Grid<RegionId>) -> Bool {
-  every a: Point {
-    every b: Point {
-      if id_at(ids, a.x, a.y) == id_at(ids, b.x, b.y) >= 0 {
-        ring_winding(ring, chains, a.x, a.y) == ring_winding(ring, chains, b.x, b.y)
+pub spec fn is_level(ring: [Side], chains: [Chain], ids: Grid<RegionId>) -> Bool {
+  opaque
+
+  every cell: Point {
+    every x in 0..ids.width {
+      every y in 0..ids.height {
+        if id_at(ids, cell.x, cell.y) == id_at(ids, x, y) {
+          ring_winding(ring, chains, cell.x, cell.y) == ring_winding(ring, chains, x, y)
+        }
       }
     }
   }
 }
 
 // A ring only takes its region's cracks.
-proof fn takes_own_cracks(ring: [Side], id: Int, chains: [Chain], ids: Grid<RegionId>, step: Step) {
+internal proof fn takes_own_cracks(
+  ring: [Side],
+  id: Int,
+  chains: [Chain],
+  ids: Grid<RegionId>,
+  step: Step,
+) {
   require are_borders_of(chains, ids), ring.all(side => side.owner(chains) == id)
   claim ring_passes(ring, chains, step) == 0 or step.right(ids) == id and step.left(ids) != id
 
@@ -96,18 +106,19 @@ proof fn keeps_to_one_side_of_link(
     (side, after) = (ring[count - 1], next_in(ring, count - 1))
     keeps_to_one_side_of_link(ring, count - 1, id, chains, ids, links, up, across)
     prove side.chain < chains.size and side.joins(after, chains)
-    prove rings.stays_clear_of_link(
-      side.opposite().opening(chains),
-      after.opening(chains),
-      ids,
-      links,
-    )
+    prove rings.is_proper_turn(side.opposite().opening(chains), after.opening(chains), ids, links)
     stops_at_junction(side, chains, ids, up)
     stops_at_junction(side, chains, ids, across)
   }
 }
 
-proof fn is_level_across_sides(ring: [Side], chains: [Chain], ids: Grid<RegionId>, x: Int, y: Int) {
+pub proof fn is_level_across_sides(
+  ring: [Side],
+  chains: [Chain],
+  ids: Grid<RegionId>,
+  x: Int,
+  y: Int,
+) {
   require are_borders_of(chains, ids), rings.is_closed(ring, chains)
   claim id_at(ids, x - 1, y) != id_at(ids, x, y)
     or ring_winding(ring, chains, x - 1, y) == ring_winding(ring, chains, x, y)
@@ -184,10 +195,12 @@ proof fn is_level_over_regions<L: Equal>(
     is_level_across_link(ring, id, chains, ids, links, x, y)
   }
 
-  prove every a: Point {
-    every b: Point {
-      if id_at(ids, a.x, a.y) == id_at(ids, b.x, b.y) >= 0 {
-        ring_winding(ring, chains, a.x, a.y) == ring_winding(ring, chains, b.x, b.y)
+  prove every cell: Point {
+    every x in 0..ids.width {
+      every y in 0..ids.height {
+        if id_at(ids, cell.x, cell.y) == id_at(ids, x, y) {
+          ring_winding(ring, chains, cell.x, cell.y) == ring_winding(ring, chains, x, y)
+        }
       }
     }
   } by {
@@ -196,8 +209,8 @@ proof fn is_level_over_regions<L: Equal>(
       labels,
       links,
       (column, row) => ring_winding(ring, chains, column, row),
-      a,
-      b,
+      cell,
+      Point { x, y },
     )
   }
 }
@@ -237,15 +250,20 @@ proof fn winds_one_way(
   takes_own_cracks(ring, id, chains, ids, step.back())
   winding.ring_passes_by_one_side(ring, chains, ids, step)
   winding.ring_passes_by_one_side(ring, chains, ids, step.back())
-  if id_at(ids, x, y) == id { is_level_between(ring, chains, ids, start, Point { x, y }) }
-  if id_at(ids, x - 1, y) == id {
-    is_level_between(ring, chains, ids, start, Point { x: x - 1, y })
-  }
+  if id_at(ids, x, y) == id { is_level_between(ring, chains, ids, start, x, y) }
+  if id_at(ids, x - 1, y) == id { is_level_between(ring, chains, ids, start, x - 1, y) }
 }
 
-proof fn is_level_between(ring: [Side], chains: [Chain], ids: Grid<RegionId>, a: Point, b: Point) {
-  require is_level(ring, chains, ids), id_at(ids, a.x, a.y) == id_at(ids, b.x, b.y) >= 0
-  claim ring_winding(ring, chains, a.x, a.y) == ring_winding(ring, chains, b.x, b.y)
+pub proof fn is_level_between(
+  ring: [Side],
+  chains: [Chain],
+  ids: Grid<RegionId>,
+  cell: Point,
+  x: Int,
+  y: Int,
+) {
+  require is_level(ring, chains, ids), id_at(ids, cell.x, cell.y) == id_at(ids, x, y) >= 0
+  claim ring_winding(ring, chains, cell.x, cell.y) == ring_winding(ring, chains, x, y)
 }
 
 // The outer ring encloses its region, since it runs along the top of the first cell. The rings

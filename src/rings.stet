@@ -226,6 +226,12 @@ fn successors(chains: [Chain], ids: Grid<RegionId>, links: [Link]) -> List<Side?
       region = region_at(ids, back.point.cell_on_left(back.heading)) else continue
       heading = onward(ids, links, region, back.point, back.heading.reversed())
       found = meeting.first_where(departure => departure.heading == heading)
+      prove back.is_of(chains, ids)
+      prove if found is some(out) {
+        out.is_of(chains, ids) and out.point == back.point and out.heading == heading
+      }
+
+      prove if found is some(out) { back.side.opposite().leads_to(out.side, chains, ids, links) }
       next[back.side.opposite().index()] = found?.side else panic("a border never just stops")
     }
   }
@@ -250,7 +256,7 @@ fn onward(
   spec back = Step { x: point.x, y: point.y, heading: heading.reversed() }
   spec out = Step { ..back, heading: result }
   proved require back.left(ids) == region and back.is_crack(ids)
-  claim out.right(ids) == region and stays_clear_of_link(back, out, ids, links)
+  claim out.right(ids) == region and is_proper_turn(back, out, ids, links)
 
   has_left = region_at(ids, point.cell_on_left(heading)) == region
   has_right = region_at(ids, point.cell_on_right(heading)) == region
@@ -335,7 +341,7 @@ pub spec fn has_rings_of<L>(
     and region.holes.all(hole => goes_round(hole.ring, id, chains, ids, links))
 }
 
-// It's a ring of this region, and never goes between two cells that a corner links.
+// It's a closed ring of this region, and turns the right way at each junction.
 internal spec fn goes_round(
   ring: [Side],
   id: Int,
@@ -346,13 +352,24 @@ internal spec fn goes_round(
   is_closed(ring, chains)
     and ring.all(side => side.owner(chains) == id)
     and every at, side in ring {
-      stays_clear_of_link(
-        side.opposite().opening(chains),
-        next_in(ring, at).opening(chains),
-        ids,
-        links,
-      )
+      is_proper_turn(side.opposite().opening(chains), next_in(ring, at).opening(chains), ids, links)
     }
+}
+
+// A ring comes to a point along back, and leaves along out.
+internal spec fn is_proper_turn(back: Step, out: Step, ids: Grid<RegionId>, links: [Link]) -> Bool {
+  opaque
+
+  stays_clear_of_link(back, out, ids, links) and only_parts_at_link(back, out, ids, links)
+}
+
+// Where its region touches itself, a ring only turns right if the other two cells are linked.
+spec fn only_parts_at_link(back: Step, out: Step, ids: Grid<RegionId>, links: [Link]) -> Bool {
+  ahead = Step { ..back, heading: back.heading.reversed() }
+  across: Link = if back.heading is :east | :west { :falling } else { :rising }
+  out.heading != back.heading.turned_left()
+    or ahead.left(ids) != back.left(ids)
+    or link_at(ids, links, back.x, back.y) == across
 }
 
 // Of two steps from one point, neither is across a link from the other.
@@ -370,10 +387,14 @@ internal spec fn is_above(link: Link, heading: Heading) -> Bool {
   heading is :north or heading == if link is :falling { Heading.east } else { Heading.west }
 }
 
+internal spec fn link_at(ids: Grid<RegionId>, links: [Link], x: Int, y: Int) -> Link {
+  if not (0 < x < ids.width and 0 < y < ids.height) { return :unlinked }
+  links.get(y * ids.width + x) else Link.unlinked
+}
+
 // The link at a point, if the two cells that it connects are in one region.
 internal spec fn link_between_equals(ids: Grid<RegionId>, links: [Link], x: Int, y: Int) -> Link {
-  if not (0 < x < ids.width and 0 < y < ids.height) { return :unlinked }
-  match links.get(y * ids.width + x) else Link.unlinked {
+  match link_at(ids, links, x, y) {
     :falling if id_at(ids, x - 1, y - 1) == id_at(ids, x, y) => :falling
     :rising if id_at(ids, x, y - 1) == id_at(ids, x - 1, y) => :rising
     else => :unlinked

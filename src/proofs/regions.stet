@@ -76,3 +76,35 @@ pub proof fn is_same_all_over<L: Equal>(
   prove ids.cells[first] == ids.cells[second]
   prove matches[first] == matches[second]
 }
+
+// The two cells that a corner links are in one region.
+pub spec fn links_stay_in_regions(ids: Grid<RegionId>, links: [Link]) -> Bool {
+  every x in 0..ids.width {
+    every y in 0..ids.height {
+      rings.link_at(ids, links, x, y) == link_between_equals(ids, links, x, y)
+    }
+  }
+}
+
+pub proof fn linked_cells_share_region<L: Equal>(
+  ids: Grid<RegionId>,
+  grid: Grid<L>,
+  links: [Link],
+) {
+  require ids.width == grid.width, ids.height == grid.height
+  require corners.links_only_equals(grid, links), is_finest_grouping(ids.cells, grid, links)
+  claim links_stay_in_regions(ids, links)
+
+  prove every x in 1..ids.width {
+    every y in 1..ids.height {
+      rings.link_at(ids, links, x, y) == link_between_equals(ids, links, x, y)
+    }
+  } by {
+    at = y * ids.width + x
+    up = at - ids.width
+    prove ids.width <= at < ids.cells.size
+    prove id_at(ids, x, y) == ids.cells[at] and id_at(ids, x, y - 1) == ids.cells[up]
+    prove id_at(ids, x - 1, y) == ids.cells[at - 1]
+      and id_at(ids, x - 1, y - 1) == ids.cells[up - 1]
+  }
+}

@@ -21,7 +21,7 @@ spec fn Side.leads_to(
   @owner(chains) >= 0
     and next.owner(chains) == @owner(chains)
     and @joins(next, chains)
-    and stays_clear_of_link(@opposite().opening(chains), next.opening(chains), ids, links)
+    and is_proper_turn(@opposite().opening(chains), next.opening(chains), ids, links)
 }
 
 // The cell is at one of the side's points, other than its last.

@@ -1,39 +1,50 @@
-// The spec's promises that take more than one call to state. Each function makes the real calls,
-// and is proved to return true.
+// The spec's promises that take more than one call to state. Each function makes the real calls.
+// This isn't a pub module, so the package's users can't import it.
 
 import ./outlines { Grid, Outlines, Polygon, RegionId }
 import ./src/crossings { covers }
 import ./src/painting { layers }
 import ./src/paths { id_at }
+import ./src/regions { is_same_label }
 
 // Painting a trace's polygons succeeds, and gives back the grid that was traced.
-pub fn trace_paints_back<L: Equal + Copy>(labels: Grid<L>) -> Bool {
-  claim result
+pub fn trace_and_paint(labels: Grid<Int>) -> Grid<Int> {
+  claim succeeds and result == labels
 
-  paints_back(outlines.trace(labels), labels)
+  paint_back(outlines.trace(labels), labels)
 }
 
 // So it does when corners connect, however the labels are ranked.
-pub fn ranked_trace_paints_back<L: Equal + Copy, Rank: Ordered>(
-  labels: Grid<L>,
-  rank: pure fn(L) -> Rank,
-) -> Bool {
-  claim result
+pub fn trace_ranked_and_paint(labels: Grid<Int>, rank: pure fn(Int) -> Int) -> Grid<Int> {
+  claim succeeds and result == labels
 
-  paints_back(outlines.trace_connecting_corners(labels, rank), labels)
+  paint_back(outlines.trace_connecting_corners(labels, rank), labels)
+}
+
+// A float comes back equal to what it was, or as a NaN if it was one.
+pub fn trace_and_paint_floats(labels: Grid<F64>, connects_corners: Bool) -> Grid<F64> {
+  claim succeeds and has_labels_of(result, labels)
+
+  traced = if connects_corners {
+    outlines.trace_connecting_corners(labels, label => label)
+  } else {
+    outlines.trace(labels)
+  }
+
+  paint_back(traced, labels)
 }
 
 // A polygon's area, which is worked out from its points, is the number of cells in its region.
-pub fn area_is_cell_count<L: Copy>(traced: Outlines<L>, region: RegionId) -> Int {
+pub fn area_of_polygon<L: Copy>(traced: Outlines<L>, region: RegionId) -> Int {
   require region < traced.regions.size
   claim result == traced.regions[region].area and result == traced.ids().cells.count_of(region)
 
   traced.polygon(region).area()
 }
 
-fn paints_back<L: Equal + Copy>(traced: Outlines<L>, labels: Grid<L>) -> Bool {
+fn paint_back<L: Equal + Copy>(traced: Outlines<L>, labels: Grid<L>) -> Grid<L> {
   proved require traced.describes(labels)
-  claim result
+  claim succeeds and has_labels_of(result, labels)
 
   polygons = traced.polygons()
   prove every x in 0..labels.width {
@@ -42,14 +53,21 @@ fn paints_back<L: Equal + Copy>(traced: Outlines<L>, labels: Grid<L>) -> Bool {
     one_covers(polygons, id_at(traced.ids(), x, y), x, y)
   }
 
-  painted = outlines.paint(polygons, labels.width, labels.height) catch _ { return false }
-  prove every at, label in painted.cells { label == labels.cells[at] } by {
+  painted = outlines.paint(polygons, labels.width, labels.height)
+  prove every at, label in painted.cells { is_same_label(label, labels.cells[at]) } by {
     (x, y) = (at % labels.width, at / labels.width)
     prove id_at(traced.ids(), x, y) == traced.ids().cells[at]
     prove covers(polygons[traced.ids().cells[at]], x, y)
   }
 
-  painted == labels
+  painted
+}
+
+spec fn has_labels_of<L: Equal>(painted: Grid<L>, labels: Grid<L>) -> Bool {
+  painted.width == labels.width
+    and painted.height == labels.height
+    and painted.cells.size == labels.cells.size
+    and every at, label in painted.cells { is_same_label(label, labels.cells[at]) }
 }
 
 proof fn one_covers<L>(polygons: [Polygon<L>], only: Int, x: Int, y: Int) {

@@ -37,7 +37,7 @@ pub fn find<L: Equal + Copy>(grid: Grid<L>, links: [Link]) -> (List<Region<L>>, 
   var regions = List<Region<L>>()
   for at, id in ids {
     invariant every cell in 0..at {
-      ids[cell] < regions.size and regions[ids[cell]].label == grid.cells[cell]
+      ids[cell] < regions.size and is_same_label(regions[ids[cell]].label, grid.cells[cell])
     }
 
     invariant every other, region in regions {
@@ -46,7 +46,7 @@ pub fn find<L: Equal + Copy>(grid: Grid<L>, links: [Link]) -> (List<Region<L>>, 
 
     invariant every other, region in regions {
       every cell, its in ids {
-        if its == other { region.label == grid.cells[cell] }
+        if its == other { is_same_label(region.label, grid.cells[cell]) }
       }
     }
 
@@ -198,9 +198,14 @@ pub spec fn describes<L: Equal>(regions: [Region<L>], ids: Grid<RegionId>, grid:
   ids.width == grid.width
     and ids.height == grid.height
     and ids.cells.size == grid.cells.size
-    and (every at, id in ids.cells { id < regions.size and regions[id].label == grid.cells[at] })
+    and (every at, id in ids.cells {
+      id < regions.size and is_same_label(regions[id].label, grid.cells[at])
+    })
     and every id, region in regions { region.area > 0 and region.area == ids.cells.count_of(id) }
 }
+
+// A NaN isn't equal to itself, but its copy is still the same label.
+pub spec fn is_same_label<L: Equal>(a: L, b: L) -> Bool { a == b or identical(a, b) }
 
 // Each cell is in one of the regions. A region's start is one of its cells, and all the cells
 // before that are in earlier regions.
@@ -243,11 +248,11 @@ spec fn keeps_together<L: Equal>(ids: [Size], grid: Grid<L>, links: [Link]) -> B
   }
 }
 
-// Cells that have the same number have the same label.
+// Different cells that have the same number have equal labels.
 spec fn never_mixes<L: Equal>(numbers: [Size], cells: [L]) -> Bool {
   every a in 0..numbers.size {
     every b in 0..numbers.size {
-      if numbers[a] == numbers[b] { cells[a] == cells[b] }
+      if numbers[a] == numbers[b] { a == b or cells[a] == cells[b] }
     }
   }
 }
@@ -259,7 +264,7 @@ spec fn same_set(sets: UnionFind, a: Int, b: Int) -> Bool {
 spec fn sets_never_mix<L: Equal>(sets: UnionFind, runs: [Size], cells: [L]) -> Bool {
   every a in 0..runs.size {
     every b in 0..runs.size {
-      if same_set(sets, runs[a], runs[b]) { cells[a] == cells[b] }
+      if same_set(sets, runs[a], runs[b]) { a == b or cells[a] == cells[b] }
     }
   }
 }

@@ -275,7 +275,8 @@ fn onward(
 
 // The region on this side's right, or -1 if that's the outside or there's no such chain.
 pub spec fn Side.owner(self, chains: [Chain]) -> Int {
-  if @chain < chains.size { @region(chains) else -1 } else { -1 }
+  if @chain >= chains.size { return -1 }
+  if @is_reversed { chains[@chain].left else -1 } else { chains[@chain].right }
 }
 
 // The number of times that this side takes a step.

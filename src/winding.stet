@@ -162,8 +162,11 @@ internal spec fn side_taking(chains: [Chain], step: Step) -> Side {
   opaque
 
   match chains.find_where(chain => chain.takes(step) > 0) {
-    some(at) => Side { chain: Size(at), is_reversed: passes(chains[at].points, step) == 0 }
-    none => Side { chain: 0, is_reversed: false }
+    some(at) if at <= Size.max_items() => Side {
+      chain: Size(at),
+      is_reversed: passes(chains[at].points, step) == 0,
+    }
+    else => Side { chain: 0, is_reversed: false }
   }
 }
 

@@ -258,9 +258,11 @@ fn oriented(points: [Point], length: Size, left: RegionId?, right: RegionId?) ->
 
 // Each chain is a border, and each crack is in exactly one chain, once.
 pub spec fn are_borders_of(chains: [Chain], ids: Grid<RegionId>) -> Bool {
-  chains.all(chain => chain.is_border_in(ids)) and every step: Step {
-    chains.sum(chain => chain.takes(step)) == Int(step.is_crack(ids))
-  }
+  chains.size <= Size.max_items()
+    and chains.all(chain => chain.is_border_in(ids))
+    and every step: Step {
+      chains.sum(chain => chain.takes(step)) == Int(step.is_crack(ids))
+    }
 }
 
 // The number of times that the chain has this side of a cell, going either way.

@@ -11,7 +11,7 @@ import ./paths { Step, id_at, is_within, passes }
 import ./regions { Region, RegionId }
 import ./rings { Ring, Side, has_closed_rings, is_closed, next_in, use_each_side_once }
 import ./tallies { tally, tally_adds, tally_of_box, tally_same }
-import ./winding { ring_passes, ring_winding }
+import ./winding { holes_passes, holes_winding, ring_passes, ring_winding }
 
 // A closed path along the lines between cells. Its last point joins its first.
 pub type Contour = List<Point> where is_rectilinear(it), "has a slanted edge"

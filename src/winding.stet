@@ -8,7 +8,7 @@ import ./geometry { Point }
 import ./grid { Grid }
 import ./paths { Step, id_at, is_within, passes }
 import ./regions { Region, RegionId }
-import ./rings { Side, is_closed, use_each_side_once, uses }
+import ./rings { Hole, Side, is_closed, use_each_side_once, uses }
 
 // The lines to the left of the cell that go up, less those that go down.
 pub spec fn winding(path: [Point], x: Int, y: Int) -> Int {
@@ -161,13 +161,19 @@ pub proof fn ring_starts_at_zero(
 internal spec fn side_taking(chains: [Chain], step: Step) -> Side {
   opaque
 
-  match chains.find_where(chain => chain.takes(step) > 0) {
-    some(at) if at <= Size.max_items() => Side {
-      chain: Size(at),
-      is_reversed: passes(chains[at].points, step) == 0,
-    }
-    else => Side { chain: 0, is_reversed: false }
-  }
+  if not (0 < chains.size <= Size.max_items()) { return Side { chain: 0, is_reversed: false } }
+  last = chains.size - 1
+  if chains[last].takes(step) == 0 { return side_taking(chains[..last], step) }
+  Side { chain: Size(last), is_reversed: passes(chains[last].points, step) == 0 }
+}
+
+proof fn finds_a_taker(chains: [Chain], step: Step) {
+  require chains.size <= Size.max_items()
+  claim chains.sum(chain => chain.takes(step)) == 0
+    or side_taking(chains, step).passes(chains, step) > 0
+
+  unfold side_taking(chains, step)
+  if chains.size > 0 { finds_a_taker(chains[..chains.size - 1], step) }
 }
 
 internal proof fn one_side_takes(chains: [Chain], ids: Grid<RegionId>, step: Step) {
@@ -180,19 +186,27 @@ internal proof fn one_side_takes(chains: [Chain], ids: Grid<RegionId>, step: Ste
 
   claim if step.is_crack(ids) { taker.owner(chains) == step.right(ids) }
 
-  unfold side_taking(chains, step)
   prove chains.sum(chain => chain.takes(step)) == Int(step.is_crack(ids))
-  if chains.find_where(chain => chain.takes(step) > 0) is some(at) {
-    sum_without(chains, at, chain => chain.takes(step))
-    prove chains.without(at).sum(chain => chain.takes(step)) >= 0
-    prove chains[at].takes(step) == 1 and step.is_crack(ids)
-    prove every chain in chains.without(at) { chain.takes(step) == 0 }
-    prove every other, chain in chains { other == at or chain.takes(step) == 0 } by {
-      prove other == at or chain == chains.without(at)[if other < at { other } else { other - 1 }]
-    }
-
-    prove chains[at].is_border_in(ids)
+  finds_a_taker(chains, step)
+  prove every side: Side {
+    side.passes(chains, step) == Int(step.is_crack(ids) and side == taker)
+  } by {
+    takes_add_up(chains, step, taker.chain, side.chain)
   }
+
+  if step.is_crack(ids) {
+    prove taker.chain < chains.size and chains[taker.chain].is_border_in(ids)
+  }
+}
+
+// All the chains take a step at least as often as any one or two of them do.
+proof fn takes_add_up(chains: [Chain], step: Step, a: Int, b: Int) {
+  require a >= 0, b >= 0
+  claim chains.sum(chain => chain.takes(step))
+    >= (if a < chains.size { chains[a].takes(step) } else { 0 })
+      + (if b < chains.size and b != a { chains[b].takes(step) } else { 0 })
+
+  if chains.size > 0 { takes_add_up(chains[..chains.size - 1], step, a, b) }
 }
 
 internal proof fn ring_passes_by_one_side(
@@ -211,6 +225,41 @@ internal proof fn ring_passes_by_one_side(
   }
 }
 
+internal spec fn holes_passes(holes: [Hole], chains: [Chain], step: Step) -> Int {
+  holes.sum(hole => ring_passes(hole.ring, chains, step))
+}
+
+pub spec fn holes_winding(holes: [Hole], chains: [Chain], x: Int, y: Int) -> Int {
+  holes.sum(hole => ring_winding(hole.ring, chains, x, y))
+}
+
+proof fn holes_pass_by_one_side(holes: [Hole], chains: [Chain], ids: Grid<RegionId>, step: Step) {
+  require are_borders_of(chains, ids)
+
+  spec taker = side_taking(chains, step)
+  claim holes_passes(holes, chains, step)
+    == if step.is_crack(ids) { holes.sum(hole => hole.ring.count_of(taker)) } else { 0 }
+
+  if holes.last() is some(hole) {
+    holes_pass_by_one_side(holes[..holes.size - 1], chains, ids, step)
+    ring_passes_by_one_side(hole.ring, chains, ids, step)
+  }
+}
+
+proof fn holes_change_at_left(holes: [Hole], chains: [Chain], ids: Grid<RegionId>, x: Int, y: Int) {
+  require are_borders_of(chains, ids)
+  claim holes_winding(holes, chains, x, y) - holes_winding(holes, chains, x - 1, y)
+    == holes_passes(holes, chains, up_left(x, y))
+      - holes_passes(holes, chains, up_left(x, y).back())
+  claim x >= 0 or holes_winding(holes, chains, x, y) == 0
+
+  if holes.last() is some(hole) {
+    holes_change_at_left(holes[..holes.size - 1], chains, ids, x, y)
+    ring_changes_at_left(hole.ring, chains, ids, x, y)
+    if x < 0 { ring_starts_at_zero(hole.ring, chains, ids, x, y) }
+  }
+}
+
 // Between them, a region's rings take each of its cracks once, and keep it on their right.
 internal proof fn rings_take_each_crack<L>(
   regions: [Region<L>],
@@ -219,26 +268,18 @@ internal proof fn rings_take_each_crack<L>(
   ids: Grid<RegionId>,
   step: Step,
 ) {
-  require are_borders_of(chains, ids),
-    chains.size < 1 << 56,
-    use_each_side_once(regions, chains),
-    0 <= id < regions.size
-  claim ring_passes(regions[id].outer, chains, step)
-      + regions[id].holes.sum(hole => ring_passes(hole.ring, chains, step))
+  require are_borders_of(chains, ids), use_each_side_once(regions, chains), 0 <= id < regions.size
+  claim ring_passes(regions[id].outer, chains, step) + holes_passes(regions[id].holes, chains, step)
     == Int(step.right(ids) == id and step.left(ids) != id)
 
   (region, taker) = (regions[id], side_taking(chains, step))
-  one_side_takes(chains, ids, step)
-  ring_passes_by_one_side(region.outer, chains, ids, step)
-  prove every hole in region.holes {
-    ring_passes(hole.ring, chains, step)
-      == if step.is_crack(ids) { hole.ring.count_of(taker) } else { 0 }
-  } by {
-    ring_passes_by_one_side(hole.ring, chains, ids, step)
+  prove uses(region, taker) == Int(taker.owner(chains) == id)
+  prove not step.is_crack(ids) or taker.owner(chains) == step.right(ids) by {
+    one_side_takes(chains, ids, step)
   }
 
-  prove uses(region, taker) == Int(taker.owner(chains) == id)
-  cases step.is_crack(ids)
+  ring_passes_by_one_side(region.outer, chains, ids, step)
+  holes_pass_by_one_side(region.holes, chains, ids, step)
 }
 
 // So they go round each of its cells once, and round no other cell.
@@ -250,22 +291,16 @@ pub proof fn rings_enclose_region<L>(
   x: Int,
   y: Int,
 ) {
-  require are_borders_of(chains, ids),
-    chains.size < 1 << 56,
-    use_each_side_once(regions, chains),
-    0 <= id < regions.size
+  require are_borders_of(chains, ids), use_each_side_once(regions, chains), 0 <= id < regions.size
   decreases max(x + 1, 0)
   claim ring_winding(regions[id].outer, chains, x, y)
-      + regions[id].holes.sum(hole => ring_winding(hole.ring, chains, x, y))
+      + holes_winding(regions[id].holes, chains, x, y)
     == Int(id_at(ids, x, y) == id)
 
   (region, step) = (regions[id], up_left(x, y))
+  holes_change_at_left(region.holes, chains, ids, x, y)
   if x < 0 {
     ring_starts_at_zero(region.outer, chains, ids, x, y)
-    prove every hole in region.holes { ring_winding(hole.ring, chains, x, y) == 0 } by {
-      ring_starts_at_zero(hole.ring, chains, ids, x, y)
-    }
-
     return
   }
 
@@ -273,15 +308,4 @@ pub proof fn rings_enclose_region<L>(
   rings_take_each_crack(regions, id, chains, ids, step)
   rings_take_each_crack(regions, id, chains, ids, step.back())
   ring_changes_at_left(region.outer, chains, ids, x, y)
-  prove every hole in region.holes {
-    ring_winding(hole.ring, chains, x, y) + ring_passes(hole.ring, chains, step.back())
-      == ring_winding(hole.ring, chains, x - 1, y) + ring_passes(hole.ring, chains, step)
-  } by {
-    ring_changes_at_left(hole.ring, chains, ids, x, y)
-  }
-
-  prove region.holes.sum(hole => ring_winding(hole.ring, chains, x, y))
-      + region.holes.sum(hole => ring_passes(hole.ring, chains, step.back()))
-    == region.holes.sum(hole => ring_winding(hole.ring, chains, x - 1, y))
-      + region.holes.sum(hole => ring_passes(hole.ring, chains, step))
 }

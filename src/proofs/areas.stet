@@ -79,10 +79,6 @@ proof fn has_area_of_its_ring(
   tallies.tally_keeps_sign(ids.width, ids.height, sign, (x, y) => ring_winding(ring, chains, x, y))
 }
 
-spec fn holes_winding(holes: [rings.Hole], chains: [Chain], x: Int, y: Int) -> Int {
-  holes.sum(hole => ring_winding(hole.ring, chains, x, y))
-}
-
 proof fn holes_have_area_of_rings(
   contours: [Contour],
   holes: [rings.Hole],

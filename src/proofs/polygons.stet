@@ -99,10 +99,8 @@ proof fn holes_match_rings(
 ) {
   require are_borders_of(chains, ids), contours.size == holes.size
   require every at, each in contours { follows(each, holes[at].ring, chains) }
-  claim (
-    contours.sum(each => edges_left_of(each, x, y))
-      + holes.sum(hole => ring_winding(hole.ring, chains, x, y))
-  ) % 2 == 0
+  claim (contours.sum(each => edges_left_of(each, x, y)) + holes_winding(holes, chains, x, y)) % 2
+    == 0
 
   if holes.size > 0 {
     last = holes.size - 1
@@ -119,8 +117,7 @@ proof fn holes_pass_as_rings(
 ) {
   require contours.size == holes.size,
     every at, each in contours { follows(each, holes[at].ring, chains) }
-  claim contours.sum(each => passes(closed(each), step))
-    == holes.sum(hole => ring_passes(hole.ring, chains, step))
+  claim contours.sum(each => passes(closed(each), step)) == holes_passes(holes, chains, step)
 
   if holes.size > 0 {
     holes_pass_as_rings(contours[..holes.size - 1], holes[..holes.size - 1], chains, step)

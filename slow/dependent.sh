@@ -1,0 +1,39 @@
+#!/bin/sh
+# Releases a program that depends on this package. That proves the package's claims again, for the
+# program's own labels and with no saved proofs, so it takes a minute or two. Run it from the
+# project's top after you change a claim or a proof.
+set -eu
+
+package=$PWD
+work=$(mktemp -d)
+trap 'rm -rf "$work"' EXIT
+
+stet new "$work/user" tool empty
+cd "$work/user"
+stet add "$package" local/outlines
+rm -f src/*.tests
+cat > src/main.stet <<'END'
+import local/outlines { Grid }
+
+data Parcel { owner: Text, slope: F64 }
+
+fn report<L: Equal + Copy>(take cells: List<L>) {
+  grid = Grid.new(2, 1, cells)
+  for traced in [outlines.trace(grid), outlines.trace_connecting_corners(grid, _ => 0)] {
+    painted = outlines.paint(traced.polygons(), 2, 1)
+    tree = "{traced.roots()} {traced.children(0)}"
+    Console.print("{painted.cells.size} {traced.polygon(0).area()} {traced.shared_length(0, 1)} {tree}")
+  }
+}
+
+fn main() {
+  report([0.5, 0.0 / 0.0])
+  report([false, true])
+  report([Parcel { owner: "Ann", slope: 0.5 }, Parcel { owner: "Bo", slope: 0.5 }])
+}
+END
+
+stet release
+out/main > printed
+[ "$(sort -u printed)" = "2 1 1 [0, 1] []" ] && [ "$(wc -l < printed)" -eq 6 ]
+echo "a dependent program is released, and runs"

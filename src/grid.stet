@@ -35,9 +35,23 @@ pub fn Grid.new(width: Size, height: Size, take cells: List<L>) -> Grid<L> fails
 }
 
 pub fn Grid.from_rows<L: Copy>(rows: [List<L>]) -> Grid<L> fails GridError {
+  claim fails == rows.any(row => row.size != rows[0].size)
+  claim if succeeds {
+    result.height == rows.size and every y, row in rows {
+      row.size == result.width
+        and every x, label in row { identical(result.cells[y * result.width + x], label) }
+    }
+  }
+
   width = rows.first()?.size else 0
   var cells = List<L>()
   for y, row in rows {
+    invariant cells.size == y * width
+    invariant every done in 0..y {
+      rows[done].size == width
+        and every x in 0..width { identical(cells[done * width + x], rows[done][x]) }
+    }
+
     if row.size != width { fail :ragged_row(y) }
     cells.extend(row)
   }

@@ -38,7 +38,7 @@ fn terrain(x: F64, y: F64) -> Int {
 }
 
 fn run(name: Str, side: Size, label: fn(Int, Int) -> Int) {
-  grid = Grid.new(side, side, List.filled_by(side * side, at => u8(label(at % side, at / side))))
+  grid = Grid<u8>.from_rows(List.filled_by(side, y => List.filled_by(side, x => u8(label(x, y)))))
   for connects_corners in [false, true] {
     started = Clock.monotonic()
     traced = if connects_corners {

@@ -57,7 +57,6 @@ fn paint_back<L: Equal + Copy>(traced: Outlines<L>, labels: Grid<L>) -> Grid<L> 
   prove every at, label in painted.cells { is_same_label(label, labels.cells[at]) } by {
     (x, y) = (at % labels.width, at / labels.width)
     prove id_at(traced.ids(), x, y) == traced.ids().cells[at]
-    prove covers(polygons[traced.ids().cells[at]], x, y)
   }
 
   painted

@@ -33,7 +33,7 @@ fn main() {
 }
 END
 
-stet release
+stet release --fresh
 out/main > printed
 [ "$(sort -u printed)" = "2 1 1 [0, 1] []" ] && [ "$(wc -l < printed)" -eq 6 ]
 echo "a dependent program is released, and runs"

@@ -70,12 +70,7 @@ fn Cracks.new(ids: Grid<RegionId>) -> Cracks {
     invariant exits.size == y * columns
     invariant every at, each in exits { are_exits_of(each, ids, at % columns, at / columns) }
 
-    for x in 0..columns {
-      invariant exits.size == y * columns + x
-      invariant every at, each in exits { are_exits_of(each, ids, at % columns, at / columns) }
-
-      exits.push(exits_at(ids, Point { x, y }))
-    }
+    for x in 0..columns { exits.push(exits_at(ids, Point { x, y })) }
   }
 
   prove every x in 0..columns {

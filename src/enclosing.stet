@@ -60,7 +60,6 @@ internal proof fn takes_own_cracks(
   claim ring_passes(ring, chains, step) == 0 or step.right(ids) == id and step.left(ids) != id
 
   winding.one_side_takes(chains, ids, step)
-  winding.ring_passes_by_one_side(ring, chains, ids, step)
 }
 
 // A side only leaves a junction by its first step, and only reaches one by its last.
@@ -156,9 +155,7 @@ proof fn is_level_across_link(
     up = Step { x, y, heading: :north }
     across = Step { x, y, heading: if link is :falling { Heading.east } else { Heading.west } }
     keeps_to_one_side_of_link(ring, ring.size, id, chains, ids, links, up, across)
-    prove ring[..ring.size] == ring
     winding.ring_changes_at_left(ring, chains, ids, x, y - 1)
-    winding.ring_changes_at_top(ring, chains, ids, x, y)
     winding.ring_changes_at_top(ring, chains, ids, x - 1, y)
   } else {
     is_level_across_sides(ring, chains, ids, x, y)
@@ -250,8 +247,6 @@ proof fn winds_one_way(
   takes_own_cracks(ring, id, chains, ids, step.back())
   winding.ring_passes_by_one_side(ring, chains, ids, step)
   winding.ring_passes_by_one_side(ring, chains, ids, step.back())
-  if id_at(ids, x, y) == id { is_level_between(ring, chains, ids, start, x, y) }
-  if id_at(ids, x - 1, y) == id { is_level_between(ring, chains, ids, start, x - 1, y) }
 }
 
 pub proof fn is_level_between(
@@ -288,11 +283,8 @@ pub proof fn rings_run_the_right_way<L: Equal>(
   claim has_rings_the_right_way(region, chains, ids)
 
   (outer, start) = (region.outer, region.start)
-  prove every side: Side { outer.count_of(side) <= 1 } by { prove rings.uses(region, side) <= 1 }
   prove every hole in region.holes {
     every side: Side { hole.ring.count_of(side) <= 1 }
-  } by {
-    prove rings.uses(region, side) <= 1
   }
 
   is_level_over_regions(outer, id, chains, ids, labels, links)
@@ -301,12 +293,15 @@ pub proof fn rings_run_the_right_way<L: Equal>(
   }
 
   top = rings.top_of(start)
+
+  // The first cell is enclosed once at most, and the cell above it isn't enclosed.
   winds_one_way(outer, start, chains, ids, start.x, start.y)
   winds_one_way(outer, start, chains, ids, start.x, start.y - 1)
   winding.ring_changes_at_top(outer, chains, ids, start.x, start.y)
-  prove outer.all(side => side.passes(chains, top) >= 0)
   prove ring_passes(outer, chains, top) > 0
   takes_own_cracks(outer, id, chains, ids, top.back())
+
+  // So crossing the top of the first cell takes you inside the outer ring.
   prove ring_winding(outer, chains, start.x, start.y) == 1
 
   winding.rings_enclose_region(found, id, chains, ids, start.x, start.y)
@@ -314,6 +309,7 @@ pub proof fn rings_run_the_right_way<L: Equal>(
     winds_one_way(hole.ring, start, chains, ids, start.x, start.y)
   }
 
+  // That leaves nothing for the holes.
   prove every hole in region.holes { ring_winding(hole.ring, chains, start.x, start.y) == 0 }
   prove every x in 0..ids.width {
     every y in 0..ids.height { 0 <= ring_winding(outer, chains, x, y) <= 1 }

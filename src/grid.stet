@@ -47,10 +47,6 @@ pub fn Grid.from_rows<L: Copy>(rows: [List<L>]) -> Grid<L> fails GridError {
   var cells = List<L>()
   for y, row in rows {
     invariant cells.size == y * width
-    invariant every done in 0..y {
-      rows[done].size == width
-        and every x in 0..width { identical(cells[done * width + x], rows[done][x]) }
-    }
 
     if row.size != width { fail :ragged_row(y) }
     cells.extend(row)

@@ -26,27 +26,15 @@ pub fn nest<L>(edit regions: [Region<L>], chains: [Chain]) {
   // Two regions can't each be in a hole of the other, so a chain borders one hole at most.
   var hole_of_chain = List<Enclosure?>.filled(chains.size, none)
   for id, region in regions {
-    invariant are_holes_of(hole_of_chain, regions)
-    invariant every earlier in regions[..id] {
-      earlier.holes.all(each => are_marked(each.ring, hole_of_chain))
-    }
-
     for index, hole in region.holes {
-      invariant are_holes_of(hole_of_chain, regions)
       invariant every earlier in regions[..id] {
         earlier.holes.all(each => are_marked(each.ring, hole_of_chain))
       }
 
       invariant region.holes[..index].all(each => are_marked(each.ring, hole_of_chain))
 
-      for at, side in hole.ring {
+      for side in hole.ring {
         invariant are_holes_of(hole_of_chain, regions)
-        invariant every earlier in regions[..id] {
-          earlier.holes.all(each => are_marked(each.ring, hole_of_chain))
-        }
-
-        invariant region.holes[..index].all(each => are_marked(each.ring, hole_of_chain))
-        invariant are_marked(hole.ring[..at], hole_of_chain)
 
         hole_of_chain[side.chain] = Enclosure { region: id, hole: index }
       }
@@ -57,7 +45,6 @@ pub fn nest<L>(edit regions: [Region<L>], chains: [Chain]) {
   // two are side by side in the same place.
   var enclosures = List<Enclosure?>()
   for id in 0..regions.size {
-    invariant have_same_cells(regions, given) and have_same_rings(regions, given)
     invariant lists_children(regions) and enclosures.size == id
     invariant every done, each in enclosures { regions[done].parent == each?.region }
     invariant every later in id..regions.size { regions[later].parent is none }

@@ -114,8 +114,6 @@ internal proof fn passes_joined(a: [Point], b: [Point], step: Step) {
 internal proof fn passes_extended(a: [Point], b: [Point], step: Step) {
   require b.size > 0
   claim passes(a + b, step) == passes(a + [b[0]], step) + passes(b, step)
-
-  if a.size > 0 { passes_joined(a, b, step) }
 }
 
 internal proof fn passes_reversed(path: [Point], step: Step) {
@@ -125,7 +123,6 @@ internal proof fn passes_reversed(path: [Point], step: Step) {
     last = path.size - 1
     passes_reversed(path[..last], step)
     passes_joined([path[last]], path[..last].reversed(), step)
-    prove path.reversed() == [path[last]] + path[..last].reversed()
   }
 }
 
@@ -141,6 +138,5 @@ pub proof fn length_reversed(path: [Point]) {
     last = path.size - 1
     length_reversed(path[..last])
     length_joined([path[last]], path[..last].reversed())
-    prove path.reversed() == [path[last]] + path[..last].reversed()
   }
 }

@@ -128,7 +128,6 @@ fn take_ring(edit unused: [Side?], first: Side, edit scratch: Ring) -> Ring {
   scratch.clear()
   var side = first
   while unused[side.index()].take() is some(next) {
-    invariant unused.size == old unused.size
     invariant every at, each in unused { each is none or each == (old unused)[at] }
     invariant every each: Side {
       scratch.count_of(each) + Int(is_listed(unused, each)) == Int(is_listed(old unused, each))
@@ -207,7 +206,10 @@ fn successors(chains: [Chain], ids: Grid<RegionId>, links: [Link]) -> List<Side?
     side.chain >= chains.size or departures.any(departure => departure.side == side)
   }
 
-  prove every departure in departures { meetings.any(meeting => meeting.has(departure)) }
+  prove every at, departure in departures { meetings.any(meeting => meeting.has(departure)) } by {
+    is_in_a_meeting(departures, at)
+  }
+
   for done, meeting in meetings {
     invariant are_successors(next, chains, ids, links)
     invariant every earlier in meetings[..done] {
@@ -216,11 +218,6 @@ fn successors(chains: [Chain], ids: Grid<RegionId>, links: [Link]) -> List<Side?
 
     // A side arrives at this point along each chain that leaves it.
     for count, back in meeting {
-      invariant are_successors(next, chains, ids, links)
-      invariant every earlier in meetings[..done] {
-        every each in earlier { each.has_arrived(next, chains) }
-      }
-
       invariant every each in meeting[..count] { each.has_arrived(next, chains) }
 
       region = region_at(ids, back.point.cell_on_left(back.heading)) else continue
@@ -231,12 +228,10 @@ fn successors(chains: [Chain], ids: Grid<RegionId>, links: [Link]) -> List<Side?
         out.is_of(chains, ids) and out.point == back.point and out.heading == heading
       }
 
-      prove if found is some(out) { back.side.opposite().leads_to(out.side, chains, ids, links) }
       next[back.side.opposite().index()] = found?.side else panic("a border never just stops")
     }
   }
 
-  prove every departure in departures { departure.has_arrived(next, chains) }
   prove every side: Side { side.owner(chains) < 0 or is_listed(next, side) } by {
     prove side.chain >= chains.size
       or departures.any(departure => departure.side == side.opposite())

@@ -63,7 +63,6 @@ proof fn wall_comes_first<L>(
   claim wall < id
 
   top = top_of(regions[id].start)
-  prove top.right(ids) == id and top.left(ids) < id
   if top.left(ids) != wall { wall_comes_first(regions, ids, group, wall, top.left(ids)) }
 }
 
@@ -97,8 +96,6 @@ proof fn left_hands_go_together(
   if at == 0 { return }
   left_hands_go_together(ring, at - 1, wall, group, chains, ids, links)
   (side, next) = (ring[at - 1], ring[at])
-  prove next == rings.next_in(ring, at - 1) and side.joins(next, chains)
-  prove side.chain < chains.size and next.chain < chains.size
   rings.opens_on_its_border(side.opposite(), chains, ids)
   rings.opens_on_its_border(next, chains, ids)
   turn_keeps_group(side.opposite().opening(chains), next.opening(chains), wall, group, ids, links)
@@ -122,9 +119,6 @@ proof fn turn_keeps_group(
   ahead = Step { ..back, heading: back.heading.reversed() }
   both_or_neither(left_turn, wall, group, ids)
   both_or_neither(ahead, wall, group, ids)
-  prove rings.link_at(ids, links, back.x, back.y)
-    == rings.link_between_equals(ids, links, back.x, back.y)
-  cases back.heading, out.heading
 }
 
 proof fn both_or_neither(step: Step, wall: Int, group: Group, ids: Grid<RegionId>) {
@@ -175,10 +169,7 @@ proof fn encloses_nothing_outside(
   decreases max(x + 1, 0) + max(y + 1, 0)
   claim ring_winding(ring, chains, x, y) == 0
 
-  if x < 0 or y < 0 {
-    winding.ring_starts_at_zero(ring, chains, ids, x, y)
-    return
-  }
+  if x < 0 or y < 0 { return }
 
   enclosing.is_level_across_sides(ring, chains, ids, x, y)
   if x >= ids.width {
@@ -223,7 +214,6 @@ proof fn group_ends_at_ring(
   (x, y) = (step.x - Int(step.heading is :west), step.y - Int(step.heading is :north))
   winding.ring_changes_at_left(ring, chains, ids, x, y)
   winding.ring_changes_at_top(ring, chains, ids, x, y)
-  cases step.heading
 }
 
 proof fn hole_cuts_off<L>(
@@ -247,21 +237,13 @@ proof fn hole_cuts_off<L>(
       ring_winding(ring, chains, x, y) == -Int(group.has(id_at(ids, x, y)))
     }
   } by {
-    id = id_at(ids, x, y)
-    if id >= 0 {
-      prove id < regions.size
-      enclosing.is_level_between(ring, chains, ids, regions[id].start, x, y)
-    } else {
-      encloses_nothing_outside(ring, chains, ids, x, y)
-    }
+    if id_at(ids, x, y) < 0 { encloses_nothing_outside(ring, chains, ids, x, y) }
   }
 
   rings.opens_on_its_border(side, chains, ids)
   group_ends_at_ring(ring, group, chains, ids, opening)
   enclosing.takes_own_cracks(ring, wall, chains, ids, opening.back())
-  prove ring.all(each => each.passes(chains, opening) >= 0)
   prove winding.ring_passes(ring, chains, opening) > 0
-  prove group.has(opening.left(ids)) and not group.has(wall)
   prove every step: Step {
     if group.has(step.right(ids)) { step.left(ids) == wall or group.has(step.left(ids)) }
   } by {
@@ -269,8 +251,6 @@ proof fn hole_cuts_off<L>(
     enclosing.takes_own_cracks(ring, wall, chains, ids, step)
     enclosing.takes_own_cracks(ring, wall, chains, ids, step.back())
   }
-
-  prove group.is_walled_by(wall, ids)
 }
 
 // What's known once the rings have been assembled.
@@ -310,9 +290,6 @@ proof fn cuts_off_if_on_hole<L>(
   if region.holes.find_where(hole => hole.ring.has(side)) is some(at) {
     hole_cuts_off(region.holes[at].ring, side, wall, regions, chains, ids)
   } else {
-    prove rings.uses(region, side) == 1
-    prove region.holes.all(hole => hole.ring.count_of(side) == 0)
-    prove region.outer.has(side)
     outer_ring_cuts_nothing_off(regions, wall, side, chains, ids, links)
   }
 }
@@ -338,12 +315,11 @@ proof fn parent_is_nearest_wall<L>(
 
   (side, top) = (ceiling(given[id]), top_of(given[id].start))
   above = side.owner(chains)
-  prove takes_parent_from_above(nested, given, id, chains)
   prove begins_on_top(given[id], chains) and chains[side.chain].is_border_in(ids)
-  prove top.right(ids) == id and top.left(ids) == above and side.opposite().owner(chains) == id
+
+  // This region has the same walls as the one above it, apart from that one itself.
   if wall != id and wall != above { cuts_off_neighbor(wall, top, ids) }
   if wall >= id { only_cuts_off_later(given, ids, wall, id) }
-  if wall >= above { only_cuts_off_later(given, ids, wall, above) }
   if above >= 0 {
     cuts_off_if_on_hole(given, side, chains, ids, links)
     parent_is_nearest_wall(nested, given, above, wall, chains, ids, links)
@@ -360,10 +336,6 @@ pub proof fn parents_are_nearest_walls<L>(
   require are_assembled(given, chains, ids, links), nested.size == given.size
   require every id in 0..given.size { takes_parent_from_above(nested, given, id, chains) }
   claim are_nearest_walls(nested, ids)
-
-  prove every id, region in nested { (region.parent else -1) < id } by {
-    parent_is_nearest_wall(nested, given, id, 0, chains, ids, links)
-  }
 
   prove every id, region in nested {
     every wall in 0..nested.size {

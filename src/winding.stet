@@ -91,10 +91,7 @@ pub proof fn ring_changes_at_left(
 
   if ring.last() is some(side) {
     ring_changes_at_left(ring[..ring.size - 1], chains, ids, x, y)
-    if side.chain < chains.size {
-      prove chains[side.chain].is_border_in(ids)
-      changes_at_left(chains[side.chain].points, x, y)
-    }
+    if side.chain < chains.size { changes_at_left(chains[side.chain].points, x, y) }
   }
 }
 
@@ -151,7 +148,7 @@ pub proof fn ring_starts_at_zero(
   if ring.last() is some(side) {
     ring_starts_at_zero(ring[..ring.size - 1], chains, ids, x, y)
     if side.chain < chains.size {
-      prove chains[side.chain].is_border_in(ids)
+      // Every point of a chain is in the grid.
       starts_at_zero(chains[side.chain].points, ids.width, ids.height, x, y)
     }
   }
@@ -172,7 +169,6 @@ proof fn finds_a_taker(chains: [Chain], step: Step) {
   claim chains.sum(chain => chain.takes(step)) == 0
     or side_taking(chains, step).passes(chains, step) > 0
 
-  unfold side_taking(chains, step)
   if chains.size > 0 { finds_a_taker(chains[..chains.size - 1], step) }
 }
 
@@ -186,8 +182,9 @@ internal proof fn one_side_takes(chains: [Chain], ids: Grid<RegionId>, step: Ste
 
   claim if step.is_crack(ids) { taker.owner(chains) == step.right(ids) }
 
-  prove chains.sum(chain => chain.takes(step)) == Int(step.is_crack(ids))
   finds_a_taker(chains, step)
+
+  // The chains only take a crack once in all, so there's no room for a second side.
   prove every side: Side {
     side.passes(chains, step) == Int(step.is_crack(ids) and side == taker)
   } by {
@@ -278,6 +275,7 @@ internal proof fn rings_take_each_crack<L>(
     one_side_takes(chains, ids, step)
   }
 
+  // Only one side takes this step, so each ring takes it as often as it has that side.
   ring_passes_by_one_side(region.outer, chains, ids, step)
   holes_pass_by_one_side(region.holes, chains, ids, step)
 }

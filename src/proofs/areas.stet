@@ -28,10 +28,6 @@ proof fn area_is_total_winding(path: [Point], width: Int, height: Int) {
     sign,
     (x, y) => winding.line_winding(from, to, x, y),
   )
-  prove (width - from.x) * sign * (bottom - top)
-      == from.x * (to.y - from.y) - width * (to.y - from.y) by {
-    cases to.y < from.y
-  }
 
   tally_adds(
     width,

@@ -58,10 +58,7 @@ proof fn chained_length_is_a_tally(chains: [Chain], ids: Grid<RegionId>, low: In
     == tally(ids.width + 1, ids.height + 1, (x, y) => taken_at(chains, low, high, x, y))
 
   (columns, rows) = (ids.width + 1, ids.height + 1)
-  if chains.size == 0 {
-    tally_of_box(columns, rows, 0, 0, 0, 0, 0, (x, y) => taken_at(chains, low, high, x, y))
-    return
-  }
+  if chains.size == 0 { return }
 
   (earlier, last) = (chains[..chains.size - 1], chains[chains.size - 1])
   chained_length_is_a_tally(earlier, ids, low, high)

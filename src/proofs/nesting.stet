@@ -31,17 +31,6 @@ proof fn only_above_has_top_in_hole<L>(
   claim if hole_of_chain.get(side.chain) is some(some(found)) {
     found.region == side.owner(chains) and is_on_hole(regions[found.region], side)
   }
-
-  top = regions[id].outer[0]
-  prove regions[id].outer.count_of(top) >= 1
-  prove uses(regions[id], top) == 1 and top.owner(chains) == id
-  if hole_of_chain.get(side.chain) is some(some(found)) {
-    (region, ring) = (regions[found.region], regions[found.region].holes[found.hole].ring)
-    prove ring.has(top) or ring.has(side)
-    prove uses(region, top) >= region.outer.count_of(top) + ring.count_of(top)
-    prove uses(region, side) >= ring.count_of(side)
-    prove not ring.has(top)
-  }
 }
 
 pub proof fn count_in_holes(holes: [Hole], id: RegionId) {

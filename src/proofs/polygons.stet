@@ -28,8 +28,6 @@ proof fn passes_rotated(points: [Point], first: Int, step: Step) {
 
   (a, b) = (points[..first], points[first..])
   if first == 0 { return }
-  prove closed(points) == a + (b + [a[0]])
-  prove closed(b + a) == b + (a + [b[0]])
   paths.passes_extended(a, b + [a[0]], step)
   paths.passes_extended(b, a + [b[0]], step)
 }
@@ -53,9 +51,7 @@ proof fn winds_as_its_ring(
   claim winding.winding(closed(points), x, y) == ring_winding(ring, chains, x, y)
 
   if x < 0 {
-    stays_within(points, ring, chains, ids)
     winding.starts_at_zero(closed(points), ids.width, ids.height, x, y)
-    winding.ring_starts_at_zero(ring, chains, ids, x, y)
   } else {
     winds_as_its_ring(points, ring, chains, ids, x - 1, y)
     winding.changes_at_left(closed(points), x, y)
@@ -136,10 +132,6 @@ pub proof fn drawn_is_outline<L>(
   claim is_outline_of(polygon, ids, id)
 
   region = regions[id]
-  stays_within(polygon.outer, region.outer, chains, ids)
-  prove every at, hole in polygon.holes { is_within(hole, ids.width, ids.height) } by {
-    stays_within(hole, region.holes[at].ring, chains, ids)
-  }
 
   prove every x in 0..ids.width {
     every y in 0..ids.height { covers(polygon, x, y) == (id_at(ids, x, y) == id) }

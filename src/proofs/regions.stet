@@ -43,9 +43,7 @@ pub proof fn is_same_all_over<L: Equal>(
     if at % width > 0 and ids.cells[at - 1] == ids.cells[at] { matches[at - 1] == matches[at] }
   } by {
     (x, y) = (at % width, at / width)
-    prove (at - 1) % width == x - 1 and (at - 1) / width == y
     prove id_at(ids, x, y) == ids.cells[at] and id_at(ids, x - 1, y) == ids.cells[at - 1]
-    prove is_level_at(ids, links, amount, x, y)
   }
 
   prove every at in width..count {
@@ -56,15 +54,12 @@ pub proof fn is_same_all_over<L: Equal>(
   } by {
     (x, y, up) = (at % width, at / width, at - width)
     prove up % width == x and up / width == y - 1
-    prove id_at(ids, x, y) == ids.cells[at] and id_at(ids, x, y - 1) == ids.cells[up]
     prove is_level_at(ids, links, amount, x, y)
     if links[at] is not :unlinked {
-      prove x > 0
       prove (at - 1) % width == x - 1 and (at - 1) / width == y
       prove (up - 1) % width == x - 1 and (up - 1) / width == y - 1
       prove id_at(ids, x - 1, y) == ids.cells[at - 1]
         and id_at(ids, x - 1, y - 1) == ids.cells[up - 1]
-      prove link_between_equals(ids, links, x, y) == links[at]
     }
   }
 
@@ -74,7 +69,6 @@ pub proof fn is_same_all_over<L: Equal>(
   prove 0 <= first < count and first % width == a.x and first / width == a.y
   prove 0 <= second < count and second % width == b.x and second / width == b.y
   prove ids.cells[first] == ids.cells[second]
-  prove matches[first] == matches[second]
 }
 
 // The two cells that a corner links are in one region.
@@ -94,17 +88,4 @@ pub proof fn linked_cells_share_region<L: Equal>(
   require ids.width == grid.width, ids.height == grid.height
   require corners.links_only_equals(grid, links), is_finest_grouping(ids.cells, grid, links)
   claim links_stay_in_regions(ids, links)
-
-  prove every x in 1..ids.width {
-    every y in 1..ids.height {
-      rings.link_at(ids, links, x, y) == link_between_equals(ids, links, x, y)
-    }
-  } by {
-    at = y * ids.width + x
-    up = at - ids.width
-    prove ids.width <= at < ids.cells.size
-    prove id_at(ids, x, y) == ids.cells[at] and id_at(ids, x, y - 1) == ids.cells[up]
-    prove id_at(ids, x - 1, y) == ids.cells[at - 1]
-      and id_at(ids, x - 1, y - 1) == ids.cells[up - 1]
-  }
 }

@@ -75,7 +75,6 @@ proof fn runs_along_top(side: Side, cell: Point, chains: [Chain], ids: Grid<Regi
     step = step_toward(path[n], path[n + 1])
     paths.passes_its_lines(path, n + 1, step)
     passes_its_path(side, chains, step)
-    prove step.right(ids) == side.owner(chains)
   }
 }
 
@@ -85,4 +84,22 @@ proof fn has_one_owner(ring: [Side], chains: [Chain], ids: Grid<RegionId>, links
   claim goes_round(ring, ring[0].owner(chains), chains, ids, links)
 
   prove every at in 0..ring.size { ring[at].owner(chains) == ring[0].owner(chains) }
+}
+
+// Grouping the departures by their points loses none of them.
+proof fn is_in_a_meeting(departures: [Departure], at: Int) {
+  require 0 <= at < departures.size
+  decreases departures.size
+
+  spec meetings = departures.chunks_by(departure => departure.point)
+  claim meetings.any(meeting => meeting.has(departures[at]))
+
+  unfold departures.chunks_by(departure => departure.point)
+  end = meetings[0].size
+  prove meetings == [departures[..end]] + departures[end..].chunks_by(departure => departure.point)
+  if at < end {
+    prove meetings[0][at] == departures[at]
+  } else {
+    is_in_a_meeting(departures[end..], at - end)
+  }
 }

@@ -21,5 +21,5 @@
 - A contour begins at the leftmost point of its top row. A region's holes are in the reading order of their first cells.
 - Regions that only touch at a corner share no border, and `borders` leaves out the edge of the grid.
 - A grid with no cells is allowed, and has no regions.
-- `paint` counts a cell as covered if it's inside an odd number of a polygon's contours, whichever way they run. It reports a polygon that's outside the grid before anything else, and then the first gap or overlap in reading order.
-- Asking about a region id that doesn't exist is the caller's bug, and panics. So does `area()` of a hand-made polygon whose area doesn't fit in an Int.
+- `paint` counts a cell as covered if it's inside an odd number of a polygon's contours, whichever way they run. It refuses a grid of more than 2^56 cells before anything else. Then it reports the first polygon that's outside the grid, and then the first gap or overlap in reading order.
+- Asking about a region id that doesn't exist is the caller's bug, and panics. So does `area()` of a hand-made polygon whose area doesn't fit in an Int, or whose running total doesn't fit in 128 bits.

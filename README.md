@@ -66,21 +66,36 @@ A contour has a point at each turn and each junction, and doesn't repeat its fir
 
 ## What's proved
 
-These are proved for calls that return, and for the types of label and rank that this project uses.
-- Two cells are in the same region exactly if they're connected, by any number of steps. Each cell's region has the cell's label, and a region's `area` is its number of cells.
-- In a checkerboard, a label connects across the corner exactly if it outranks the other, so never both. At any other corner, equal labels connect. With `trace`, no corner connects.
-- If `paint` succeeds, no two polygons cover one cell, and each cell has the label of the one that does, or else the background.
-- `shared_length` is the total length of the chains that have the lower id on their left and the higher on their right. `borders` has the same totals, and no pair twice.
+For a trace, with corners connected or not:
+- **Painting its polygons succeeds, and gives back the grid.** A float comes back equal to what it was, or as a NaN if it was one.
+- **Two cells are in the same region exactly if they're connected,** by any number of steps. Each cell's region has the cell's label, and regions are numbered in the reading order of their first cells.
+- **A polygon covers its region's cells and no others, and its `area()` is the number of them,** as is the region's `area`. Its contours go along each side of the region's border once, with the region on the right, and go nowhere else.
+- **Each piece of border is in exactly one chain, once.** A chain has its `left` and `right` regions beside it all the way along, has the `length` of its points, and doesn't go through a junction. Each of those regions uses it once, in opposite directions, and no other region does.
+- **In a checkerboard, a label connects across the corner exactly if it outranks the other,** so never both. At any other corner, equal labels connect. With `trace`, no corner connects.
+- **A region's parent is the nearest region that cuts it off from the outside,** and it has none if nothing does. `roots()` and `children(id)` list just the regions that the parents say, in order.
+- **`shared_length` is the number of cell sides between two regions.** `borders` has the same totals, in order, and no pair twice.
+
+For `paint`, with any polygons:
+- If it succeeds, they're all inside the grid, no two cover one cell, and each cell has the label of the one that does, or else the background.
+- If it fails, its reason is true. It names the first polygon that's outside the grid, or if there's none, the first gap or overlap in reading order. So it never refuses good polygons.
+
+`Grid.new` and `Grid.from_rows` fail exactly if the cells don't fill a rectangle, and otherwise keep each cell in its place.
+
+The claims are in outlines.stet, src/corners.stet and src/grid.stet, and those that take several calls are in proved.stet.
+
+### Where the proofs stop
+- **They cover calls that return.** It's only tested that a call doesn't panic or run forever.
+- **Some facts are checked on every call,** and the proofs rest on those checks, which would panic. The main ones are that each ring closes, that no side of a chain is left out of the rings, and that a contour has no slanted edge. `Contour.of(points)` returns none if it has one.
+- **They're for the labels and ranks that this project uses:** Int, F64, u8 and the demo's variant. The round trip is for Int and F64. Your program's `stet release` proves the claims that it needs again for your own types, which can take about a minute the first time.
 
 ## What's only tested
+- Where a contour begins, that it has a point at each turn and junction and nowhere else, and that it doesn't touch itself with `trace`.
+- That a chain only ends at a junction or closes a loop, and has no needless points.
+- The order of a region's holes, and which of them lists each child.
+- That `borders` leaves out the pairs that share nothing.
+- Which of 0.0 and -0.0 is painted back, and the panics for a caller's bugs.
 
-Following the cracks and assembling the rings aren't proved, so these are only tested:
-- Painting a trace's polygons reproduces the grid, and each polygon's `area()` is its region's.
-- Every piece of border is in exactly one chain, which has the right length and regions, and each of those regions uses it once.
-- The tree, the order of the regions, and the shape of the contours.
-- `paint` fails only for the reasons that it gives.
-
-They're compared with a slow model on every grid of 4 by 3 cells with two labels and of 3 by 3 with three, and on generated grids of up to 14 by 14. test/large.stet repaints grids of a million cells. That a contour has no slanted edge is checked whenever one is made, and `Contour.of(points)` returns none if it has.
+All but the last are compared with a slow model, as the proved rules are too, on every grid of 4 by 3 cells with two labels and of 3 by 3 with three, and on generated grids of up to 14 by 14. test/large.stet repaints grids of a million cells, and checks their areas, their total border and their trees. slow/dependent.sh releases a program that depends on the package. Run it after you change a proof, since `stet test` doesn't.
 
 ## Speed
 

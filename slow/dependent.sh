@@ -17,6 +17,8 @@ import local/outlines { Grid }
 
 data Parcel { owner: Text, slope: F64 }
 
+type Cover = depth(F64) | mixed(List<Cover>)
+
 fn report<L: Equal + Copy>(take cells: List<L>) {
   grid = Grid.new(2, 1, cells)
   for traced in [outlines.trace(grid), outlines.trace_connecting_corners(grid, _ => 0)] {
@@ -30,10 +32,15 @@ fn main() {
   report([0.5, 0.0 / 0.0])
   report([false, true])
   report([Parcel { owner: "Ann", slope: 0.5 }, Parcel { owner: "Bo", slope: 0.5 }])
+
+  // The prover can't tell that `==` is transitive for these.
+  report([Set.of([1]), Set.of([1, 2])])
+  report([Map.of_pairs([(1, 1)]), Map.of_pairs([(1, 2)])])
+  report([Cover.depth(0.5), Cover.mixed([:depth(0.5)])])
 }
 END
 
 stet release --fresh
 out/main > printed
-[ "$(sort -u printed)" = "2 1 1 [0, 1] []" ] && [ "$(wc -l < printed)" -eq 6 ]
+[ "$(sort -u printed)" = "2 1 1 [0, 1] []" ] && [ "$(wc -l < printed)" -eq 12 ]
 echo "a dependent program is released, and runs"

@@ -1,6 +1,6 @@
 // A caller's bugs panic, rather than getting an answer that looks right.
 
-import outlines { Polygon, trace }
+import outlines { Grid, Polygon, trace, trace_connecting_corners }
 import sim
 import tasks { StopReport }
 
@@ -25,4 +25,19 @@ test "an area that doesn't fit in an Int panics" {
   side = each(1 << 32, Int.max_value())
   square = Polygon { label: 0, outer: path([(0, 0), (side, 0), (side, side), (0, side)]) }
   expect_panic(() => square.area())
+}
+
+// Shades that are one step apart count as equal, so `==` isn't transitive.
+type Shade { level: Int }
+
+Shade is Equal {
+  fn equals(self, other: Shade) -> Bool { (@level - other.level).abs() <= 1 }
+}
+
+test "labels that drift apart across a region panic, rather than being painted back as one" {
+  sim.allow_panics(2)
+  (width, height) = each((3, 1), (1, 3))
+  slope = Grid.new(width, height, [0, 1, 2].map(level => Shade { level }))
+  expect_panic(() => trace(slope).regions.size)
+  expect_panic(() => trace_connecting_corners(slope, shade => shade.level).regions.size)
 }

@@ -34,6 +34,27 @@ pub fn trace_and_paint_floats(labels: Grid<F64>, connects_corners: Bool) -> Grid
   paint_back(traced, labels)
 }
 
+// A label that lists the ones that it equals, so its `==` can be any relation at all. A user's
+// release proves the claims again for their labels, and the prover may know nothing of their `==`.
+pub type AnyLabel { id: Int, equal_ids: List<Int> }
+
+AnyLabel is Equal {
+  fn equals(self, other: AnyLabel) -> Bool { @equal_ids.has(other.id) }
+}
+
+// However `==` behaves, a trace that returns has lost no label.
+pub fn trace_and_paint_any(labels: Grid<AnyLabel>, connects_corners: Bool) -> Grid<AnyLabel> {
+  claim succeeds and has_labels_of(result, labels)
+
+  traced = if connects_corners {
+    outlines.trace_connecting_corners(labels, label => label.id)
+  } else {
+    outlines.trace(labels)
+  }
+
+  paint_back(traced, labels)
+}
+
 // A polygon's area, which is worked out from its points, is the number of cells in its region.
 pub fn area_of_polygon<L: Copy>(traced: Outlines<L>, region: RegionId) -> Int {
   require region < traced.regions.size

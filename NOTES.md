@@ -3,7 +3,7 @@
 ## Open questions about the spec
 - **What if the two labels of a checkerboard have the same rank?** Neither connects. Any other choice would depend on which way round the grid is.
 - **Does a region surround what it encloses by a touch at a corner?** Yes, if its own two cells meet there, even when corners don't connect. That gives a hole which touches the outer ring at a point, as maps expect. It doesn't if another region connects through that corner.
-- **Is "comparable" `==` or `<`?** Labels only need `==`. Ranks need `<`.
+- **Is "comparable" `==` or `<`?** Labels only need `==`, which has to be symmetric and transitive. Ranks need `<`.
 
 ## Rules that must always hold
 1. Painting the polygons back gives the grid that I traced, cell for cell.
@@ -15,6 +15,7 @@
 
 ## Other rules
 - Labels are the same if `==` says so. So each NaN is a region of its own, and 0.0 and -0.0 are one label, which is painted back as the region's first cell had it.
+- A trace panics if a cell doesn't equal the first cell of its region, which can only happen if the label has an `==` of its own, such as one with a tolerance.
 - The edge of the grid doesn't close a hole, so a region that reaches the edge has no parent.
 - A junction is a point where three or four cell sides that are borders meet, counting the grid's edge. A checkerboard corner is one even if a label connects across it. The grid's own corners aren't.
 - A chain's left region has the lower id. A loop with no junction repeats its first point at its end.

@@ -45,6 +45,8 @@ demo/main.stet is a longer example, which ranks its labels and writes SVG paths.
 | `trace_connecting_corners(grid, label => rank)` | Connects cells by their corners too. Where two labels meet in a checkerboard, the higher rank connects, and in a tie neither does. For a mask of Bools, `label => label` connects the selected cells. |
 | `paint(polygons, width, height)` | Paints polygons into a new grid. It fails if one goes outside the grid, if two cover a cell, or if none does. Pass `background: label` to fill the cells that none covers. |
 
+If your labels have an `==` of their own, it has to be symmetric and transitive. One that has a tolerance isn't, so round such labels first. A trace panics if a cell doesn't equal the first cell of its region.
+
 A trace returns an `Outlines`. Its regions are numbered from 0, in the reading order of their first cells.
 
 | In an `Outlines` | What it is |
@@ -85,8 +87,8 @@ The claims are in outlines.stet, src/corners.stet and src/grid.stet, and those t
 
 ### Where the proofs stop
 - **They cover calls that return.** It's only tested that a call doesn't panic or run forever.
-- **Some facts are checked on every call,** and the proofs rest on those checks, which would panic. The main ones are that each ring closes, that no side of a chain is left out of the rings, and that a contour has no slanted edge. `Contour.of(points)` returns none if it has one.
-- **They're for the labels and ranks that this project uses:** Int, F64, u8 and the demo's variant. The round trip is for Int and F64. Your program's `stet release` proves the claims that it needs again for your own types, which can take about a minute the first time.
+- **Some facts are checked on every call,** and the proofs rest on those checks, which would panic. The main ones are that each ring closes, that no side of a chain is left out of the rings, and that a contour has no slanted edge. `Contour.of(points)` returns none if it has one. That each cell has its region's label is checked too, but that check is proved never to fail if `==` is symmetric and transitive.
+- **They're for the labels and ranks that this project uses:** Int, F64, u8, the demo's variant, and a label whose `==` can be any relation at all. The round trip is for Int, F64 and that label. Your program's `stet release` proves the claims that it needs again for your own types, which can take about a minute the first time.
 
 ## What's only tested
 - Where a contour begins, that it has a point at each turn and junction and nowhere else, and that it doesn't touch itself with `trace`.

@@ -16,7 +16,8 @@ pub fn link<L: Equal, Rank: Ordered>(
   bottom_right: L,
   rank: pure fn(L) -> Rank,
 ) -> Link {
-  spec is_checkerboard = top_left == bottom_right and top_right == bottom_left
+  spec has_two_diagonals = top_left == bottom_right and top_right == bottom_left
+  spec is_checkerboard = has_two_diagonals and top_left != top_right
 
   // Different labels never connect.
   claim if result is :falling { top_left == bottom_right }
@@ -26,9 +27,10 @@ pub fn link<L: Equal, Rank: Ordered>(
   claim if is_checkerboard { (result is :falling) == (rank(top_left) > rank(top_right)) }
   claim if is_checkerboard { (result is :rising) == (rank(top_right) > rank(top_left)) }
 
-  // Anywhere else, equal labels always do.
-  claim if top_left == bottom_right and not is_checkerboard { result is :falling }
-  claim if top_right == bottom_left and not is_checkerboard { result is :rising }
+  // Anywhere else, equal labels always do, though four of them need no link.
+  claim if top_left == bottom_right and not has_two_diagonals { result is :falling }
+  claim if top_right == bottom_left and not has_two_diagonals { result is :rising }
+  claim if has_two_diagonals and not is_checkerboard { result is :unlinked }
 
   match (top_left == bottom_right, top_right == bottom_left) {
     (false, false) => :unlinked

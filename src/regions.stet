@@ -45,17 +45,12 @@ pub fn find<L: Equal + Copy>(grid: Grid<L>, links: [Link]) -> (List<Region<L>>, 
     }
 
     invariant every other, region in regions {
-      every cell, its in ids {
-        if its == other { is_same_label(region.label, grid.cells[cell]) }
-      }
-    }
-
-    invariant every other, region in regions {
       first = region.start.y * grid.width + region.start.x
       0 <= region.start.x < grid.width
         and 0 <= region.start.y < grid.height
         and first < at
         and ids[first] == other
+        and identical(region.label, grid.cells[first])
         and every cell in 0..first { ids[cell] < other }
     }
 
@@ -66,6 +61,14 @@ pub fn find<L: Equal + Copy>(grid: Grid<L>, links: [Link]) -> (List<Region<L>>, 
     if id == regions.size {
       start = Point { x: at % grid.width, y: at / grid.width }
       regions.push(Region { label: grid.cells[at], area: 0, start })
+    } else if regions[id].label != grid.cells[at] {
+      // Only a label with an `==` of its own, such as one that has a tolerance, can get here.
+      spec first = regions[id].start.y * grid.width + regions[id].start.x
+      prove not is_consistent(grid.cells) by {
+        connected_cells_are_equal(ids, grid, links, first, at)
+      }
+
+      panic("connected cells have different labels, so their `==` isn't symmetric and transitive")
     }
 
     regions[id].area += 1
@@ -85,7 +88,6 @@ pub fn region_at(ids: Grid<RegionId>, cell: Point) -> RegionId? {
 fn region_ids<L: Equal>(grid: Grid<L>, links: [Link]) -> List<RegionId> {
   proved require corners.links_only_equals(grid, links)
   claim result.size == grid.cells.size
-  claim never_mixes(result, grid.cells)
   claim is_finest_grouping(result, grid, links)
 
   var ids = number_runs(grid)
@@ -108,7 +110,6 @@ fn region_ids<L: Equal>(grid: Grid<L>, links: [Link]) -> List<RegionId> {
 fn number_runs<L: Equal>(grid: Grid<L>) -> List<Size> {
   claim result.size == grid.cells.size
   claim every run in result { run <= result[result.size - 1] }
-  claim never_mixes(result, grid.cells)
   claim every other: List<Size> {
     if keeps_rows_together(other, grid) { never_mixes(result, other) }
   }
@@ -131,8 +132,7 @@ fn number_runs<L: Equal>(grid: Grid<L>) -> List<Size> {
 // Puts each run in one set with those that it connects to in the row above.
 fn join_runs<L: Equal>(grid: Grid<L>, links: [Link], runs: [Size]) -> UnionFind {
   proved require corners.links_only_equals(grid, links)
-  proved require runs.size == grid.cells.size and never_mixes(runs, grid.cells)
-  claim sets_never_mix(result, runs, grid.cells)
+  proved require runs.size == grid.cells.size
   claim every other: List<Size> {
     if keeps_together(other, grid, links) and never_mixes(runs, other) {
       sets_never_mix(result, runs, other)
@@ -141,9 +141,9 @@ fn join_runs<L: Equal>(grid: Grid<L>, links: [Link], runs: [Size]) -> UnionFind 
 
   claim every at in grid.width..runs.size { is_joined_upward(result, runs, grid, links, at) }
 
-  var sets = UnionFind.new()
+  var sets = UnionFind.new(), last_joined: (Size, Size)? = none
   for at in grid.width..runs.size {
-    invariant sets_never_mix(sets, runs, grid.cells)
+    invariant if last_joined is some((upper, lower)) { same_set(sets, upper, lower) }
     invariant every other: List<Size> {
       if keeps_together(other, grid, links) and never_mixes(runs, other) {
         sets_never_mix(sets, runs, other)
@@ -155,9 +155,10 @@ fn join_runs<L: Equal>(grid: Grid<L>, links: [Link], runs: [Size]) -> UnionFind 
     above = at - grid.width
 
     // Two runs only need joining in the first column that they share.
-    was_joined = above > 0 and runs[above - 1] == runs[above] and runs[at - 1] == runs[at]
-    if grid.cells[above] == grid.cells[at] and not was_joined {
+    pair = (runs[above], runs[at])
+    if last_joined != pair and grid.cells[above] == grid.cells[at] {
       _ = sets.union(runs[above], runs[at])
+      last_joined = pair
     }
 
     match links[at] {
@@ -207,6 +208,17 @@ pub spec fn describes<L: Equal>(regions: [Region<L>], ids: Grid<RegionId>, grid:
 // A NaN isn't equal to itself, but its copy is still the same label.
 pub spec fn is_same_label<L: Equal>(a: L, b: L) -> Bool { a == b or identical(a, b) }
 
+// Among these labels, `==` is symmetric and transitive. Every built-in `==` is, even with NaNs.
+spec fn is_consistent<L: Equal>(labels: [L]) -> Bool {
+  every a in labels {
+    every b in labels {
+      if a == b {
+        b == a and every c in labels { b != c or a == c }
+      }
+    }
+  }
+}
+
 // Each cell is in one of the regions. A region's start is one of its cells, and all the cells
 // before that are in earlier regions.
 pub spec fn are_in_reading_order<L>(regions: [Region<L>], ids: Grid<RegionId>) -> Bool {
@@ -248,11 +260,11 @@ spec fn keeps_together<L: Equal>(ids: [Size], grid: Grid<L>, links: [Link]) -> B
   }
 }
 
-// Different cells that have the same number have equal labels.
-spec fn never_mixes<L: Equal>(numbers: [Size], cells: [L]) -> Bool {
+// Cells that have the same number in one numbering do in the other too.
+spec fn never_mixes(numbers: [Size], other: [Size]) -> Bool {
   every a in 0..numbers.size {
     every b in 0..numbers.size {
-      if numbers[a] == numbers[b] { a == b or cells[a] == cells[b] }
+      if numbers[a] == numbers[b] { other[a] == other[b] }
     }
   }
 }
@@ -261,10 +273,10 @@ spec fn same_set(sets: UnionFind, a: Int, b: Int) -> Bool {
   sets.smallest_in_set(a) == sets.smallest_in_set(b)
 }
 
-spec fn sets_never_mix<L: Equal>(sets: UnionFind, runs: [Size], cells: [L]) -> Bool {
+spec fn sets_never_mix(sets: UnionFind, runs: [Size], other: [Size]) -> Bool {
   every a in 0..runs.size {
     every b in 0..runs.size {
-      if same_set(sets, runs[a], runs[b]) { a == b or cells[a] == cells[b] }
+      if same_set(sets, runs[a], runs[b]) { other[a] == other[b] }
     }
   }
 }

@@ -71,6 +71,26 @@ pub proof fn is_same_all_over<L: Equal>(
   prove ids.cells[first] == ids.cells[second]
 }
 
+// The cells that equal one cell are a group that nothing connects to the rest.
+proof fn connected_cells_are_equal<L: Equal>(
+  ids: [Size],
+  grid: Grid<L>,
+  links: [Link],
+  a: Int,
+  b: Int,
+) {
+  require corners.links_only_equals(grid, links), is_finest_grouping(ids, grid, links)
+  require 0 <= a < b < ids.size, ids[a] == ids[b]
+  claim if is_consistent(grid.cells) { grid.cells[a] == grid.cells[b] }
+
+  if is_consistent(grid.cells) {
+    matches =
+      range_list(0, ids.size).map(at => Size(Int(at == a or grid.cells[a] == grid.cells[at])))
+    prove keeps_together(matches, grid, links)
+    prove never_mixes(ids, matches)
+  }
+}
+
 // The two cells that a corner links are in one region.
 pub spec fn links_stay_in_regions(ids: Grid<RegionId>, links: [Link]) -> Bool {
   every x in 0..ids.width {

@@ -1,9 +1,12 @@
 # Notes
 
 ## Open questions about the spec
-- **What if the two labels of a checkerboard have the same rank?** Neither connects. Any other choice would depend on which way round the grid is.
+- **What if the two labels of a checkerboard have the same rank?** Neither connects. Any other choice would depend on which way round the grid is. A rank that's NaN ties with every other.
 - **Does a region surround what it encloses by a touch at a corner?** Yes, if its own two cells meet there, even when corners don't connect. That gives a hole which touches the outer ring at a point, as maps expect. It doesn't if another region connects through that corner.
 - **Is "comparable" `==` or `<`?** Labels only need `==`, which has to be symmetric and transitive. Ranks need `<`.
+- **Should NaNs be one label?** They aren't, since `==` says that they differ. So a raster that marks missing data with NaN gets a region for each such cell. The alternative is a second way to compare floats, which could also tell 0.0 from -0.0.
+- **What's the `area()` of a hand-made polygon that crosses itself, or has a hole outside it?** It's the shoelace formula's, so it isn't the number of cells that `paint` covers, and may be 0 or negative. The alternatives are to count as `paint` does, which is slower, or to refuse such polygons.
+- **Will `paint` be given polygons from strangers?** I assume not. Its memory grows with the total length of their vertical edges, even if it then fails or the grid has no cells. Bounding that by the grid's size would take a sweep, row by row.
 
 ## Rules that must always hold
 1. Painting the polygons back gives the grid that I traced, cell for cell.

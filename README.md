@@ -47,6 +47,8 @@ demo/main.stet is a longer example, which ranks its labels and writes SVG paths.
 
 If your labels have an `==` of their own, it has to be symmetric and transitive. One that has a tolerance isn't, so round such labels first. A trace panics if a cell doesn't equal the first cell of its region.
 
+Each NaN is a region of its own, which is slow if there are many. If NaN marks missing data, use `F64?` labels with none in its place, or trace each float's `bits()`.
+
 A trace returns an `Outlines`. Its regions are numbered from 0, in the reading order of their first cells.
 
 | In an `Outlines` | What it is |
@@ -59,6 +61,8 @@ A trace returns an `Outlines`. Its regions are numbered from 0, in the reading o
 | `region_at(x, y)` | The region that a cell is in. |
 
 A ring is a list of `Side { chain, is_reversed }`. So to smooth or simplify a map without opening gaps, change each chain once, keep its ends, and join the chains as the rings say.
+
+`area()` is for polygons like those of a trace. If you make one that crosses itself, or has a hole outside it, its `area()` isn't the number of cells that it paints.
 
 ## Coordinates
 
@@ -102,3 +106,5 @@ All but the last are compared with a slow model, as the proved rules are too, on
 ## Speed
 
 Time grows about in step with the number of cells and the amount of border. On one core, a map of 4096 by 4096 cells with some 1,600 regions is traced in 0.6 s and painted in 0.1 s. The worst case is a checkerboard, where every cell is a region. At that size it takes 18 s to trace, and 9 GB with all its polygons. A grid can have up to 2^32 runs of equal cells in its rows, which is the limit of the union-find that groups them.
+
+`paint` needs memory for each row that each vertical edge passes, even if it then fails. So 10,000 overlapping boxes that are 4096 high take 1.9 GB. Limit the length of the edges, and not just the grid's size, before you paint a stranger's polygons.

@@ -26,6 +26,13 @@ test "in a checkerboard, only the label that ranks higher connects" {
   expect trace(board).regions.size == 4
 }
 
+test "a rank that's NaN ties with every other" {
+  unranked = each('a', 'b')
+  board = picture("ab ba")
+  traced = trace_connecting_corners(board, label => if label == unranked { 0.0 / 0.0 } else { 1.0 })
+  expect traced.regions.size == 4
+}
+
 data Parcel { owner: Text, is_wooded: Bool }
 
 test "a label can be anything that == compares" {
@@ -38,6 +45,14 @@ test "a label can be anything that == compares" {
 test "a NaN equals nothing, so each is a region of its own" {
   traced = trace(Grid.new(4, 1, [0.5, 0.5, 0.0 / 0.0, 0.0 / 0.0]))
   expect traced.regions.map(region => region.area) == [2, 1, 1]
+}
+
+test "missing data is one region if it's labeled none" {
+  cells: List<F64?> = [0.5, none, none, none]
+  grid = Grid.new(2, 2, cells)
+  traced = trace(grid)
+  expect traced.regions.map(region => region.area) == [1, 3]
+  expect outlines.paint(traced.polygons(), 2, 2) == grid
 }
 
 test "a grid that has NaNs is painted back bit for bit" {

@@ -51,3 +51,8 @@ internal fn Point.cell_on_right(self, heading: Heading) -> Point {
 internal fn Point.cell_on_left(self, heading: Heading) -> Point {
   @cell_on_right(heading.turned_left())
 }
+
+// Returns twice the area of a triangle. It's positive if a, b and c run clockwise.
+pub fn twice_area(a: Point, b: Point, c: Point) -> Int {
+  (b.x - a.x) * (c.y - a.y) - (b.y - a.y) * (c.x - a.x)
+}

@@ -1,0 +1,33 @@
+import ./geometry { twice_area }
+
+const points: List<Point> = List.filled_by(20, at => Point { x: at % 5, y: at / 5 })
+
+fn is_in(point: Point, corners: [Point; 3]) -> Bool {
+  [a, b, c] = corners
+  sides = [twice_area(a, b, point), twice_area(b, c, point), twice_area(c, a, point)]
+  (sides.all(side => side >= 0) or sides.all(side => side <= 0))
+    and corners.any(corner => (corner.x, corner.y) <= (point.x, point.y))
+    and corners.any(corner => (corner.x, corner.y) >= (point.x, point.y))
+}
+
+test "a point is found exactly if it's in the triangle and isn't a corner, even in a flat one" {
+  point = points[each(0..20)]
+  for number in 0..20 * 20 * 20 {
+    corners = [points[number % 20], points[number / 20 % 20], points[number / 400]]
+    var set = PointSet(4)
+    for corner in corners { set.add(corner) }
+    set.add(point)
+    is_wanted = is_in(point, corners) and not corners.has(point)
+    expect set.find_in(corners) == if is_wanted { some(point) } else { none }
+  }
+}
+
+test "a point that's removed isn't found" {
+  var set = PointSet(200)
+  corners = [Point { x: 0, y: 0 }, Point { x: 200, y: 0 }, Point { x: 200, y: 9 }]
+  point = Point { x: 150, y: 3 }
+  set.add(point)
+  expect set.find_in(corners) == point
+  set.remove(point)
+  expect set.find_in(corners) is none
+}

@@ -104,12 +104,7 @@ pub fn Outlines.roots(self) -> List<RegionId> {
     result.count_of(id) == Int(id < @regions.size and @regions[id].parent is none)
   }
 
-  var roots = List<RegionId>()
-  for id, region in @regions {
-    if region.parent is none { roots.push(id) }
-  }
-
-  roots
+  nesting.roots(@regions)
 }
 
 // Returns the regions whose parent this one is, in order of id.
@@ -119,15 +114,7 @@ pub fn Outlines.children(self, region: RegionId) -> List<RegionId> {
     result.count_of(id) == Int(id < @regions.size and @regions[id].parent == region)
   }
 
-  holes = @regions[region].holes
-  prove every id: RegionId {
-    holes.flat_map(hole => hole.regions).count_of(id)
-      == holes.sum(hole => hole.regions.count_of(id))
-  } by {
-    nesting.count_in_holes(holes, id)
-  }
-
-  holes.flat_map(hole => hole.regions).sorted()
+  nesting.children(@regions, region)
 }
 
 // Returns the number of cell sides between two regions. It's 0 if they only touch at a corner.

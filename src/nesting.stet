@@ -65,6 +65,36 @@ pub fn nest<L>(edit regions: [Region<L>], chains: [Chain]) {
   }
 }
 
+pub fn roots<L>(regions: [Region<L>]) -> List<RegionId> {
+  claim result.is_sorted() and every id: RegionId {
+    result.count_of(id) == Int(id < regions.size and regions[id].parent is none)
+  }
+
+  var found = List<RegionId>()
+  for id, region in regions {
+    if region.parent is none { found.push(id) }
+  }
+
+  found
+}
+
+pub fn children<L>(regions: [Region<L>], region: RegionId) -> List<RegionId> {
+  proved require region < regions.size and lists_children(regions)
+  claim result.is_sorted() and every id: RegionId {
+    result.count_of(id) == Int(id < regions.size and regions[id].parent == region)
+  }
+
+  holes = regions[region].holes
+  prove every id: RegionId {
+    holes.flat_map(hole => hole.regions).count_of(id)
+      == holes.sum(hole => hole.regions.count_of(id))
+  } by {
+    count_in_holes(holes, id)
+  }
+
+  holes.flat_map(hole => hole.regions).sorted()
+}
+
 pub spec fn have_same_rings<L>(now: [Region<L>], before: [Region<L>]) -> Bool {
   now.size == before.size and every id, region in now {
     region.outer == before[id].outer

@@ -14,6 +14,9 @@ import ./src/painting
 import ./src/polygons
 import ./src/regions
 import ./src/rings
+import ./src/simplified
+import ./src/thinning
+import ./src/tolerances
 import ./src/walls
 
 pub type Border = borders.Border
@@ -30,6 +33,9 @@ pub type Region<L> = regions.Region<L>
 pub type RegionId = regions.RegionId
 pub type Ring = rings.Ring
 pub type Side = rings.Side
+pub type Simplified<L> = simplified.Simplified<L>
+pub type SimplifiedChain = thinning.SimplifiedChain
+pub type ToleranceError = tolerances.ToleranceError
 
 // The regions of a grid, and the borders between them.
 pub type Outlines<L> {
@@ -144,6 +150,13 @@ pub fn Outlines.polygons<L: Copy>(self) -> List<Polygon<L>> {
   claim result.size == @regions.size and every id, polygon in result { @is_polygon_of(polygon, id) }
 
   List.filled_by(@regions.size, id => @polygon(id))
+}
+
+// Returns the same map with fewer points, and no traced border farther from it than the tolerance,
+// which is in cells. Points stay wherever a region would vanish or a border would cross or jump
+// over another. It only fails if the tolerance is negative, infinite or NaN.
+pub fn Outlines.simplify<L: Copy>(self, tolerance: F64) -> Simplified<L> fails ToleranceError {
+  simplified.simplify(@regions, @chains, @region_ids.width, @region_ids.height, tolerance)
 }
 
 // Paints polygons into a new grid. A polygon covers the cells that are inside an odd number of its

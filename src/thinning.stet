@@ -1,0 +1,108 @@
+// Drops points from a trace's chains, one at a time, until no more can go.
+//
+// Dropping a point sweeps its chain across the triangle that the point makes with its neighbors.
+// That leaves the same map exactly if no other point is in the triangle or on its sides, and no
+// edge joins the neighbors already. Edges need no search of their own. One that enters the triangle
+// can't leave by the chain's two sides, so it ends inside.
+
+import ./chains { Chain, ChainId }
+import ./geometry { Point, twice_area }
+import ./lines { Line }
+import ./point_sets { PointSet }
+import ./regions { RegionId }
+import ./tolerances { Tolerance }
+
+// What's left of a traced chain. Its edges may slant.
+pub data SimplifiedChain { points: List<Point>, left: RegionId?, right: RegionId }
+
+// A point that's waiting to be tried, with the cost that it had when it began to wait.
+type Candidate { cost: Int, chain: ChainId, at: Size }
+
+type Thinning {
+  lines: List<Line>,
+  kept: PointSet,
+  straight: Set<(Point, Point)> = Set(),  // The ends of each chain that's a single edge.
+  queue: Heap<Candidate> = Heap(),
+  // The candidates whose triangles hold each point. They're tried again if it's dropped.
+  blocked_by: Map<Point, List<Candidate>> = Map(),
+}
+
+pub fn thin(chains: [Chain], width: Size, tolerance: Tolerance) -> List<SimplifiedChain> {
+  var thinning = Thinning { lines: chains.map(chain => Line(chain.points)), kept: PointSet(width) }
+  for id, chain in chains {
+    for point in chain.points { thinning.kept.add(point) }
+    if chain.points.size == 2 { thinning.straight.add(ends(chain.points)) }
+
+    // A chain along the edge of the grid only turns at the grid's corners, which have to stay.
+    if chain.left is none { continue }
+    for at in 1..chain.points.size - 1 { thinning.enqueue(id, at) }
+  }
+
+  while thinning.queue.pop(is_sooner) is some(candidate) {
+    thinning.try_to_drop(candidate, tolerance)
+  }
+
+  List.filled_by(chains.size, id => SimplifiedChain {
+    points: thinning.lines[id].kept(),
+    left: chains[id].left,
+    right: chains[id].right,
+  })
+}
+
+fn Thinning.enqueue(edit self, chain: ChainId, at: Int) {
+  cost = cost_of(@lines[chain], at) else return
+  @queue.push(Candidate { cost, chain, at }, is_sooner)
+}
+
+fn Thinning.try_to_drop(edit self, candidate: Candidate, tolerance: Tolerance) {
+  Candidate { cost, chain, at } = candidate
+  edit line = @lines[chain]
+
+  // If its cost has changed, it's in the queue again with the new one.
+  if cost_of(line, at) != cost { return }
+  if would_double_an_edge(line, @straight) or not line.can_spare(at, tolerance) { return }
+  if @kept.find_in(line.corner(at)) is some(obstacle) {
+    @blocked_by.get_or_insert(obstacle, []).push(candidate)
+    return
+  }
+
+  point = line.points[at]
+  neighbors = line.neighbors(at) else panic("it has a cost")
+  line.drop(at)
+  @kept.remove(point)
+  if line.kept_count == 2 { @straight.add(ends(line.points)) }
+
+  @enqueue(chain, neighbors.before)
+  @enqueue(chain, neighbors.after)
+  for freed in @blocked_by.swap_remove(point) else [] { @queue.push(freed, is_sooner) }
+}
+
+// Returns true if a line that lost one more point would run along another edge, leaving no area
+// between them. Only a chain's ends can have other edges, so that's when it has just one to lose.
+fn would_double_an_edge(line: Line, straight: Set<(Point, Point)>) -> Bool {
+  (first, last) = ends(line.points)
+  if first == last {
+    line.kept_count == 4
+  } else {
+    line.kept_count == 3 and straight.has((first, last))
+  }
+}
+
+// Returns a path's two ends, in the same order whichever way it runs.
+fn ends(points: [Point]) -> (Point, Point) {
+  (a, b) = (points[0], points[points.size - 1])
+  if (a.y, a.x) <= (b.y, b.x) { (a, b) } else { (b, a) }
+}
+
+// Small triangles go first, so that the corners that give a region its shape are the last to go.
+// The new edge's length counts too. Without it, one edge would creep along a straight border, and
+// measure all the points behind it again at each step. It's none if the point can't be a candidate.
+fn cost_of(line: Line, at: Int) -> Int? {
+  _ = try line.neighbors(at)
+  [a, b, c] = line.corner(at)
+  twice_area(a, b, c).abs() + (c.x - a.x).abs() + (c.y - a.y).abs()
+}
+
+fn is_sooner(a: Candidate, b: Candidate) -> Bool {
+  (a.cost, a.chain, a.at) < (b.cost, b.chain, b.at)
+}

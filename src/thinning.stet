@@ -6,7 +6,7 @@
 // can't leave by the chain's two sides, so it ends inside.
 
 import ./chains { Chain, ChainId }
-import ./geometry { Point, twice_area }
+import ./geometry { Point }
 import ./lines { Line }
 import ./point_sets { PointSet }
 import ./regions { RegionId }
@@ -15,8 +15,8 @@ import ./tolerances { Tolerance }
 // What's left of a traced chain. Its edges may slant.
 pub data SimplifiedChain { points: List<Point>, left: RegionId?, right: RegionId }
 
-// A point that's waiting to be tried, with the cost that it had when it began to wait.
-type Candidate { cost: Int, chain: ChainId, at: Size }
+// A point that's waiting to be tried. Its span is the number of traced edges between its neighbors.
+type Candidate { span: Int, chain: ChainId, at: Size }
 
 type Thinning {
   lines: List<Line>,
@@ -50,16 +50,17 @@ pub fn thin(chains: [Chain], width: Size, tolerance: Tolerance) -> List<Simplifi
 }
 
 fn Thinning.enqueue(edit self, chain: ChainId, at: Int) {
-  cost = cost_of(@lines[chain], at) else return
-  @queue.push(Candidate { cost, chain, at }, is_sooner)
+  neighbors = @lines[chain].neighbors(at) else return
+  @queue.push(Candidate { span: neighbors.after - neighbors.before, chain, at }, is_sooner)
 }
 
 fn Thinning.try_to_drop(edit self, candidate: Candidate, tolerance: Tolerance) {
-  Candidate { cost, chain, at } = candidate
+  Candidate { span, chain, at } = candidate
   edit line = @lines[chain]
+  neighbors = line.neighbors(at) else return
 
-  // If its cost has changed, it's in the queue again with the new one.
-  if cost_of(line, at) != cost { return }
+  // If a neighbor has gone since, it's in the queue again with its new span.
+  if neighbors.after - neighbors.before != span { return }
   if would_double_an_edge(line, @straight) or not line.can_spare(at, tolerance) { return }
   if @kept.find_in(line.corner(at)) is some(obstacle) {
     @blocked_by.get_or_insert(obstacle, []).push(candidate)
@@ -67,7 +68,6 @@ fn Thinning.try_to_drop(edit self, candidate: Candidate, tolerance: Tolerance) {
   }
 
   point = line.points[at]
-  neighbors = line.neighbors(at) else panic("it has a cost")
   line.drop(at)
   @kept.remove(point)
   if line.kept_count == 2 { @straight.add(ends(line.points)) }
@@ -94,15 +94,8 @@ fn ends(points: [Point]) -> (Point, Point) {
   if (a.y, a.x) <= (b.y, b.x) { (a, b) } else { (b, a) }
 }
 
-// Small triangles go first, so that the corners that give a region its shape are the last to go.
-// The new edge's length counts too. Without it, one edge would creep along a straight border, and
-// measure all the points behind it again at each step. It's none if the point can't be a candidate.
-fn cost_of(line: Line, at: Int) -> Int? {
-  _ = try line.neighbors(at)
-  [a, b, c] = line.corner(at)
-  twice_area(a, b, c).abs() + (c.x - a.x).abs() + (c.y - a.y).abs()
-}
-
+// Short spans go first, so edges grow by doubling, and each traced point is measured only a few
+// times. Taking the smallest triangle first would leave about twice as many points on a curve.
 fn is_sooner(a: Candidate, b: Candidate) -> Bool {
-  (a.cost, a.chain, a.at) < (b.cost, b.chain, b.at)
+  (a.span, a.chain, a.at) < (b.span, b.chain, b.at)
 }

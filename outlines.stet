@@ -35,6 +35,7 @@ pub type Ring = rings.Ring
 pub type Side = rings.Side
 pub type Simplified<L> = simplified.Simplified<L>
 pub type SimplifiedChain = thinning.SimplifiedChain
+pub type SimplifiedPolygon<L> = simplified.SimplifiedPolygon<L>
 pub type ToleranceError = tolerances.ToleranceError
 
 // The regions of a grid, and the borders between them.

@@ -1,8 +1,10 @@
-// A trace whose chains have been thinned.
+// A trace whose chains have been thinned, and the polygons that they make.
 
 import ./chains { Chain }
+import ./geometry { Point, twice_area }
 import ./nesting
 import ./regions { Region, RegionId }
+import ./rings { Ring }
 import ./thinning { SimplifiedChain }
 import ./tolerances { Tolerance, ToleranceError }
 
@@ -15,6 +17,9 @@ pub type Simplified<L> {
   height: Size,
 }
   claim nesting.lists_children(@regions)
+
+// Its edges may slant. A contour's last point joins its first.
+pub data SimplifiedPolygon<L> { label: L, outer: List<Point>, holes: List<List<Point>> = [] }
 
 pub fn simplify<L: Copy>(
   regions: [Region<L>],
@@ -37,4 +42,47 @@ pub fn Simplified.children(self, region: RegionId) -> List<RegionId> {
   require region < @regions.size
 
   nesting.children(@regions, region)
+}
+
+// Returns a region's polygon. Each contour has the points that its chains kept, and begins at the
+// leftmost point of its top row. The outer one runs clockwise, and holes counterclockwise.
+pub fn Simplified.polygon<L: Copy>(self, region: RegionId) -> SimplifiedPolygon<L> {
+  require region < @regions.size
+
+  SimplifiedPolygon {
+    label: @regions[region].label,
+    outer: contour(@regions[region].outer, @chains),
+    holes: @regions[region].holes.map(hole => contour(hole.ring, @chains)),
+  }
+}
+
+// Returns every region's polygon, in the order of the regions.
+pub fn Simplified.polygons<L: Copy>(self) -> List<SimplifiedPolygon<L>> {
+  List.filled_by(@regions.size, id => @polygon(id))
+}
+
+fn contour(ring: Ring, chains: [SimplifiedChain]) -> List<Point> {
+  var points = List<Point>()
+  for side in ring {
+    path = chains[side.chain].points
+    last = path.size - 1
+    for n in 0..last {
+      points.push(path[if side.is_reversed { last - n } else { n }])
+    }
+  }
+
+  first = points.find_min_by(point => (point.y, point.x)) else panic("a ring isn't empty")
+  points[first..] + points[..first]
+}
+
+// Returns the area inside the outer contour, less that of the holes. It's a whole number or ends in
+// a half, so a float holds it exactly for any grid that fits in memory.
+pub fn SimplifiedPolygon.area(self) -> F64 {
+  F64(Int(twice_enclosed(@outer) - @holes.sum(hole => twice_enclosed(hole)))) / 2.0
+}
+
+fn twice_enclosed(points: [Point]) -> i128 {
+  var signed: i128 = 0
+  for at in 2..points.size { signed += twice_area(points[0], points[at - 1], points[at]) }
+  signed.abs()
 }

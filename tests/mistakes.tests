@@ -11,13 +11,17 @@ fn expect_panic<R: Copy + Owned>(call: concurrent fn() -> R) {
 }
 
 test "asking about a region that doesn't exist panics" {
-  sim.allow_panics(4)
+  sim.allow_panics(6)
   traced = trace(picture("ab"))
   missing: Size = each(2, 1 << 50)
   expect_panic(() => traced.shared_length(0, missing))
   expect_panic(() => traced.shared_length(missing, 0))
   expect_panic(() => traced.children(missing))
   expect_panic(() => traced.polygon(missing))
+
+  simplified = traced.simplify(1.0)
+  expect_panic(() => simplified.children(missing))
+  expect_panic(() => simplified.polygon(missing))
 }
 
 test "an area that doesn't fit in an Int panics" {

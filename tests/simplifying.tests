@@ -14,23 +14,41 @@ fn changed(traced: Outlines<Char>, tolerance: F64) -> List<List<Point>> {
   lists
 }
 
+fn areas(simplified: Simplified<Char>) -> List<(Char, F64)> {
+  simplified.polygons().map(polygon => (polygon.label, polygon.area()))
+}
+
 test "a staircase becomes one edge" {
   traced = trace(picture("0111 0011 0001 0000"))
+  simplified = traced.simplify(1.0)
   expect changed(traced, 1.0) == [path([(4, 3), (1, 0)])]
-  expect changed(trace(picture("1110 1100 1000 0000")), 1.0) == [path([(0, 3), (3, 0)])]
+  expect simplified.polygon(1).outer == path([(1, 0), (4, 0), (4, 3)])
+  expect areas(simplified) == [('0', 11.5), ('1', 4.5)]
+}
+
+test "so does one that slopes the other way" {
+  traced = trace(picture("1110 1100 1000 0000"))
+  expect changed(traced, 1.0) == [path([(0, 3), (3, 0)])]
+  expect areas(traced.simplify(1.0)) == [('1', 4.5), ('0', 11.5)]
 }
 
 test "a tolerance of 0 drops nothing" {
   traced = trace(picture("0111 0011 0001 0000"))
-  expect changed(traced, each(0.0, -0.0)).is_empty()
+  tolerance = each(0.0, -0.0)
+  simplified = traced.simplify(tolerance)
+  expect changed(traced, tolerance).is_empty()
+  expect areas(simplified) == [('0', 10.0), ('1', 6.0)]
+  for id, polygon in traced.polygons() { expect simplified.polygon(id).outer == polygon.outer }
 }
 
 test "a point may be exactly the tolerance away" {
   traced = trace(picture("00000 01110 11111"))
   expect changed(traced, 1.0) == [path([(0, 2), (5, 2)])]
+  expect areas(traced.simplify(1.0)) == [('0', 10.0), ('1', 5.0)]
 
   [peak] = changed(traced, 0.99) else panic("one chain changes")
   expect peak == path([(0, 2), (1, 1), (5, 2)]) or peak == path([(0, 2), (4, 1), (5, 2)])
+  expect areas(traced.simplify(0.99)) == [('0', 7.5), ('1', 7.5)]
   expect changed(traced, 0.5).is_empty()
 }
 
@@ -38,6 +56,7 @@ test "a region of one cell keeps some area" {
   traced = trace(picture("000 010 222"))
   [peak] = changed(traced, 100.0) else panic("one chain changes")
   expect peak == path([(1, 2), (1, 1), (2, 2)]) or peak == path([(1, 2), (2, 1), (2, 2)])
+  expect areas(traced.simplify(100.0)) == [('0', 5.5), ('1', 0.5), ('2', 3.0)]
 }
 
 test "a border doesn't jump over an island" {
@@ -49,11 +68,37 @@ test "a border doesn't jump over an island" {
   expect simplified.chains.any(chain => chain.points == path([(0, 4), (5, 4), (5, 0)]))
   expect simplified.regions[2].parent == 0 and simplified.children(0) == [2]
   expect simplified.roots() == [0, 1]
+  expect areas(simplified) == [('1', 19.5), ('0', 10.0), ('2', 0.5)]
 }
 
 test "with no island, the same border is straightened" {
   traced = trace(picture("111110 111110 111110 111110 000000"))
   expect changed(traced, 100.0) == [path([(0, 4), (5, 0)])]
+  expect areas(traced.simplify(100.0)) == [('1', 10.0), ('0', 20.0)]
+}
+
+test "cells that connect by a corner become two triangles that meet there" {
+  traced = trace_connecting_corners(picture("0000 0100 0010 0000"), label => label)
+  simplified = traced.simplify(100.0)
+  expect areas(simplified) == [('0', 15.0), ('1', 1.0)]
+
+  (around, pair) = (simplified.polygon(0), simplified.polygon(1))
+  expect around.outer == path([(0, 0), (4, 0), (4, 4), (0, 4)]) and around.holes.size == 1
+  expect pair.outer.size == 6 and pair.outer.count(point => point == Point { x: 2, y: 2 }) == 2
+}
+
+test "a disc keeps few of its points, and its first is one of them" {
+  cells = List.filled_by(220 * 220, at => {
+    (x, y) = (F64(at % 220) - 109.5, F64(at / 220) - 109.5)
+    Int(x * x + y * y <= 10_000.0)
+  })
+
+  traced = trace(Grid.new(220, 220, cells))
+  expect traced.polygon(1).outer.size == 468
+
+  [around, disc] = traced.simplify(1.0).polygons() else panic("there are two regions")
+  expect disc.outer.size <= 80 and disc.outer.has(Point { x: 100, y: 10 })
+  expect around.area() + disc.area() == 48_400.0
 }
 
 test "a tolerance that's negative, infinite or NaN is refused, even with no cells" {

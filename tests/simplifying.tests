@@ -24,12 +24,14 @@ test "a staircase becomes one edge" {
   expect changed(traced, 1.0) == [path([(4, 3), (1, 0)])]
   expect simplified.polygon(1).outer == path([(1, 0), (4, 0), (4, 3)])
   expect areas(simplified) == [('0', 11.5), ('1', 4.5)]
+  expect simplified.paint() == picture("0111 0011 0001 0000")
 }
 
-test "so does one that slopes the other way" {
+test "a center that's on an edge is painted with the side of greater x" {
   traced = trace(picture("1110 1100 1000 0000"))
   expect changed(traced, 1.0) == [path([(0, 3), (3, 0)])]
   expect areas(traced.simplify(1.0)) == [('1', 4.5), ('0', 11.5)]
+  expect traced.simplify(1.0).paint() == picture("1100 1000 0000 0000")
 }
 
 test "a tolerance of 0 drops nothing" {
@@ -45,6 +47,7 @@ test "a point may be exactly the tolerance away" {
   traced = trace(picture("00000 01110 11111"))
   expect changed(traced, 1.0) == [path([(0, 2), (5, 2)])]
   expect areas(traced.simplify(1.0)) == [('0', 10.0), ('1', 5.0)]
+  expect traced.simplify(1.0).paint() == picture("00000 00000 11111")
 
   [peak] = changed(traced, 0.99) else panic("one chain changes")
   expect peak == path([(0, 2), (1, 1), (5, 2)]) or peak == path([(0, 2), (4, 1), (5, 2)])
@@ -105,4 +108,20 @@ test "a tolerance that's negative, infinite or NaN is refused, even with no cell
   traced = trace(picture(each("01", "")))
   expect traced.simplify(-1.0) fails :negative
   expect traced.simplify(each(F64.infinity(), F64.nan())) fails :not_finite
+}
+
+test "a grid with no cells has no regions, and is painted back as itself" {
+  (width, height) = each((0, 0), (0, 3), (3, 0), (0, 1 << 56), (1 << 56, 0))
+  grid = Grid<Char>.new(width, height, [])
+  simplified = trace(grid).simplify(1.0)
+  expect simplified.regions.is_empty() and simplified.chains.is_empty()
+  expect simplified.polygons().is_empty() and simplified.paint() == grid
+}
+
+test "labels can be anything that a trace takes" {
+  grid = Grid<Text>.from_rows([["lake", "wood"], ["wood", "wood"]])
+  expect trace(grid).simplify(0.5).paint() == grid
+
+  missing = trace(Grid.new(2, 1, [F64.nan(), F64.nan()])).simplify(9.0)
+  expect missing.regions.size == 2 and missing.paint().cells.all(label => label.is_nan())
 }

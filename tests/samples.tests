@@ -56,6 +56,23 @@ pub fn generated(seed: u64) -> Sample {
   Sample { grid: grid_of(width, height, cells), ranks: if rng.below(3) > 0 { ranks } else { none } }
 }
 
+// Overlapping discs, which have long borders, and a few single cells that get in their way.
+pub fn islands(seed: u64) -> Sample {
+  var rng = random.new(seed)
+  width = 8 + rng.below(32)
+  height = 8 + rng.below(32)
+  var cells = List.filled(width * height, 0)
+  for widest in [20, 16, 12, 12, 8, 8, 4, 4, 1, 1, 1, 1, 1, 1] {
+    (x, y, radius, label) = (rng.below(width), rng.below(height), rng.below(widest), rng.below(3))
+    for at in 0..cells.size {
+      if (at % width - x).pow(2) + (at / width - y).pow(2) <= radius * radius { cells[at] = label }
+    }
+  }
+
+  ranks: List<Int> = [0, 1, 2]
+  Sample { grid: grid_of(width, height, cells), ranks: if rng.below(2) > 0 { ranks } else { none } }
+}
+
 fn grid_of(width: Size, height: Size, take cells: List<Int>) -> Grid<Int> {
   Grid.new(width, height, cells) catch e { panic("{e}") }
 }

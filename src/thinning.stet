@@ -22,7 +22,7 @@ type Thinning {
   lines: List<Line>,
   kept: PointSet,
   straight: Set<(Point, Point)> = Set(),  // The ends of each chain that's a single edge.
-  queue: Heap<Candidate> = Heap(),
+  queue: Deque<Candidate> = Deque(),
   // The candidates whose triangles hold each point. They're tried again if it's dropped.
   blocked_by: Map<Point, List<Candidate>> = Map(),
 }
@@ -38,8 +38,21 @@ pub fn thin(chains: [Chain], width: Size, tolerance: Tolerance) -> List<Simplifi
     for at in 1..chain.points.size - 1 { thinning.enqueue(id, at) }
   }
 
-  while thinning.queue.pop(is_sooner) is some(candidate) {
-    thinning.try_to_drop(candidate, tolerance)
+  // Short spans go first, so edges grow by doubling, and most traced points are measured only a few
+  // times. Taking the smallest triangle first would leave about twice as many points on a curve.
+  var longest = 2
+  while not thinning.queue.is_empty() {
+    var later = Deque<Candidate>()
+    while thinning.queue.pop_front() is some(candidate) {
+      if candidate.span > longest {
+        later.push_back(candidate)
+      } else {
+        thinning.try_to_drop(candidate, tolerance)
+      }
+    }
+
+    thinning.queue = later
+    longest *= 2
   }
 
   List.filled_by(chains.size, id => SimplifiedChain {
@@ -51,7 +64,7 @@ pub fn thin(chains: [Chain], width: Size, tolerance: Tolerance) -> List<Simplifi
 
 fn Thinning.enqueue(edit self, chain: ChainId, at: Int) {
   neighbors = @lines[chain].neighbors(at) else return
-  @queue.push(Candidate { span: neighbors.after - neighbors.before, chain, at }, is_sooner)
+  @queue.push_back(Candidate { span: neighbors.after - neighbors.before, chain, at })
 }
 
 fn Thinning.try_to_drop(edit self, candidate: Candidate, tolerance: Tolerance) {
@@ -74,7 +87,7 @@ fn Thinning.try_to_drop(edit self, candidate: Candidate, tolerance: Tolerance) {
 
   @enqueue(chain, neighbors.before)
   @enqueue(chain, neighbors.after)
-  for freed in @blocked_by.swap_remove(point) else [] { @queue.push(freed, is_sooner) }
+  for freed in @blocked_by.swap_remove(point) else [] { @queue.push_back(freed) }
 }
 
 // Returns true if a line that lost one more point would run along another edge, leaving no area
@@ -92,10 +105,4 @@ fn would_double_an_edge(line: Line, straight: Set<(Point, Point)>) -> Bool {
 fn ends(points: [Point]) -> (Point, Point) {
   (a, b) = (points[0], points[points.size - 1])
   if (a.y, a.x) <= (b.y, b.x) { (a, b) } else { (b, a) }
-}
-
-// Short spans go first, so edges grow by doubling, and each traced point is measured only a few
-// times. Taking the smallest triangle first would leave about twice as many points on a curve.
-fn is_sooner(a: Candidate, b: Candidate) -> Bool {
-  (a.span, a.chain, a.at) < (b.span, b.chain, b.at)
 }

@@ -16,7 +16,7 @@ import ./src/regions
 import ./src/rings
 import ./src/simplified
 import ./src/thinning
-import ./src/tolerances
+import ./src/tolerances { Tolerance }
 import ./src/walls
 
 pub type Border = borders.Border
@@ -157,7 +157,13 @@ pub fn Outlines.polygons<L: Copy>(self) -> List<Polygon<L>> {
 // which is in cells. Points stay wherever a region would vanish or a border would cross or jump
 // over another. It only fails if the tolerance is negative, infinite or NaN.
 pub fn Outlines.simplify<L: Copy>(self, tolerance: F64) -> Simplified<L> fails ToleranceError {
-  simplified.simplify(@regions, @chains, @region_ids.width, @region_ids.height, tolerance)
+  claim fails == (tolerance < 0.0 or tolerance == F64.infinity() or tolerance.is_nan())
+  claim if succeeds {
+    identical(result.regions, @regions)
+      and thinning.are_thinned(@chains, result.chains, Tolerance(tolerance))
+  }
+
+  simplified.of(@regions, @chains, @region_ids.width, @region_ids.height, Tolerance(tolerance))
 }
 
 // Paints polygons into a new grid. A polygon covers the cells that are inside an odd number of its

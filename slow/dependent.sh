@@ -25,6 +25,10 @@ fn report<L: Equal + Copy>(take cells: List<L>) {
     painted = outlines.paint(traced.polygons(), 2, 1)
     tree = "{traced.roots()} {traced.children(0)}"
     Console.print("{painted.cells.size} {traced.polygon(0).area()} {traced.shared_length(0, 1)} {tree}")
+
+    map = traced.simplify(1.5)
+    areas = "{map.polygon(0).area()} {map.polygons()[1].area()}"
+    Console.print("{map.paint().cells.size} {areas} {map.roots()} {map.children(0)}")
   }
 }
 
@@ -42,5 +46,5 @@ END
 
 stet release --fresh
 out/main > printed
-[ "$(sort -u printed)" = "2 1 1 [0, 1] []" ] && [ "$(wc -l < printed)" -eq 12 ]
+[ "$(sort -u printed)" = "2 1 1 [0, 1] []" ] && [ "$(wc -l < printed)" -eq 24 ]
 echo "a dependent program is released, and runs"

@@ -9,13 +9,22 @@ pub data Neighbors { before: Int, after: Int }
 // A point is always named by its position in the traced chain.
 pub type Line {
   pub readonly points: [Point],
+  pub readonly tolerance: read Tolerance,
   pub readonly kept_count: Int,
   links: List<Neighbors?>,  // It's none for a point that was dropped.
 }
+  claim @points.size >= 2 and @links.size == @points.size
+  claim every at in 0..@points.size - 1 {
+    if @links[at] is some(link) {
+      link.before < at and @tolerance.spans(@points, at, link.after)
+    }
+  }
 
-pub fn Line.new(points: [Point]) -> Line {
+pub fn Line.new(points: [Point], tolerance: Tolerance) -> Line {
+  require points.size >= 2
+
   links = List<Neighbors?>.filled_by(points.size, at => Neighbors { before: at - 1, after: at + 1 })
-  Line { points, kept_count: points.size, links }
+  Line { points, tolerance, kept_count: points.size, links }
 }
 
 // Returns none for an end, or a point that was dropped.
@@ -31,12 +40,17 @@ pub fn Line.corner(self, at: Int) -> [Point; 3] {
 
 // Returns true if the edge that would replace a point is close enough to it, and to those that were
 // dropped on each side of it.
-pub fn Line.can_spare(self, at: Int, tolerance: Tolerance) -> Bool {
+pub fn Line.can_spare(self, at: Int) -> Bool {
+  claim result == @is_spare(at)
+
   Neighbors { before, after } = @neighbors(at) else return false
-  tolerance.allows_shortcut(@points[before..after + 1])
+  @tolerance.allows_shortcut(@points[before..after + 1])
 }
 
 pub fn Line.drop(edit self, at: Int) {
+  proved require @is_spare(at)
+  claim @points == old @points and identical(@tolerance, old @tolerance)
+
   Neighbors { before, after } = @links[at].take() else panic("the point is kept")
   edit earlier = @links[before] else panic("a neighbor is kept")
   earlier.after = after
@@ -46,10 +60,57 @@ pub fn Line.drop(edit self, at: Int) {
 }
 
 pub fn Line.kept(self) -> List<Point> {
-  var kept = List<Point>()
-  for at, point in @points {
-    if @links[at] is not none { kept.push(point) }
+  claim is_thinned(@points, result, @tolerance)
+
+  var kept: List<Point> = [@points[0]], at = 0
+  spec var positions: [Int] = [0]
+  while at < @points.size - 1 {
+    invariant are_kept_at(positions, @points, kept, @tolerance) and positions[kept.size - 1] == at
+
+    at = @links[at]?.after else panic("a neighbor is kept")
+    kept.push(@points[at])
+    spec positions = positions + [at]
   }
 
+  proof is_thinned_at(positions, @points, kept, @tolerance)
   kept
+}
+
+pub spec fn Line.is_spare(self, at: Int) -> Bool {
+  0 < at < @points.size - 1
+    and @links[at] is some(link)
+    and @tolerance.spans(@points, link.before, link.after)
+}
+
+spec data Positions { list: List<Int> }
+
+// The kept points are some of the traced ones, in order, from the first to the last. Each of the
+// others is within the tolerance of the edge that replaces it.
+pub spec fn is_thinned(traced: [Point], kept: [Point], tolerance: Tolerance) -> Bool {
+  any positions: Positions {
+    are_kept_at(positions.list, traced, kept, tolerance)
+      and positions.list[kept.size - 1] == traced.size - 1
+  }
+}
+
+spec fn are_kept_at(
+  positions: [Int],
+  traced: [Point],
+  kept: [Point],
+  tolerance: Tolerance,
+) -> Bool {
+  positions.size == kept.size
+    and kept.size > 0
+    and positions[0] == 0
+    and (every n, at in positions { 0 <= at < traced.size and kept[n] == traced[at] })
+    and every n in 1..positions.size { tolerance.spans(traced, positions[n - 1], positions[n]) }
+}
+
+proof fn is_thinned_at(positions: [Int], traced: [Point], kept: [Point], tolerance: Tolerance) {
+  require are_kept_at(positions, traced, kept, tolerance),
+    positions[kept.size - 1] == traced.size - 1
+  claim is_thinned(traced, kept, tolerance)
+
+  spec witness = Positions { list: positions }
+  prove are_kept_at(witness.list, traced, kept, tolerance)
 }

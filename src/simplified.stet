@@ -7,7 +7,7 @@ import ./nesting
 import ./regions { Region, RegionId }
 import ./rings { Ring }
 import ./thinning { SimplifiedChain }
-import ./tolerances { Tolerance, ToleranceError }
+import ./tolerances { Tolerance }
 
 // The same map as a trace, with fewer points.
 pub type Simplified<L> {
@@ -22,25 +22,36 @@ pub type Simplified<L> {
 // Its edges may slant. A contour's last point joins its first.
 pub data SimplifiedPolygon<L> { label: L, outer: List<Point>, holes: List<List<Point>> = [] }
 
-pub fn simplify<L: Copy>(
+pub fn of<L: Copy>(
   regions: [Region<L>],
   chains: [Chain],
   width: Size,
   height: Size,
-  tolerance: F64,
-) -> Simplified<L> fails ToleranceError {
+  tolerance: Tolerance,
+) -> Simplified<L> {
   proved require nesting.lists_children(regions)
+  claim identical(result.regions, regions)
+    and thinning.are_thinned(chains, result.chains, tolerance)
 
-  thinned = thinning.thin(chains, width, Tolerance(tolerance))
+  thinned = thinning.thin(chains, width, tolerance)
   Simplified { regions: copy regions, chains: thinned, width, height }
 }
 
 // Returns the regions that nothing surrounds, in order of id.
-pub fn Simplified.roots(self) -> List<RegionId> { nesting.roots(@regions) }
+pub fn Simplified.roots(self) -> List<RegionId> {
+  claim result.is_sorted() and every id: RegionId {
+    result.count_of(id) == Int(id < @regions.size and @regions[id].parent is none)
+  }
+
+  nesting.roots(@regions)
+}
 
 // Returns the regions whose parent this one is, in order of id.
 pub fn Simplified.children(self, region: RegionId) -> List<RegionId> {
   require region < @regions.size
+  claim result.is_sorted() and every id: RegionId {
+    result.count_of(id) == Int(id < @regions.size and @regions[id].parent == region)
+  }
 
   nesting.children(@regions, region)
 }

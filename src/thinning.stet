@@ -7,7 +7,7 @@
 
 import ./chains { Chain, ChainId }
 import ./geometry { Point }
-import ./lines { Line }
+import ./lines { Line, is_thinned }
 import ./point_sets { PointSet }
 import ./regions { RegionId }
 import ./tolerances { Tolerance }
@@ -28,7 +28,13 @@ type Thinning {
 }
 
 pub fn thin(chains: [Chain], width: Size, tolerance: Tolerance) -> List<SimplifiedChain> {
-  var thinning = Thinning { lines: chains.map(chain => Line(chain.points)), kept: PointSet(width) }
+  claim are_thinned(chains, result, tolerance)
+
+  var thinning = Thinning {
+    lines: chains.map(chain => Line(chain.points, tolerance)),
+    kept: PointSet(width),
+  }
+
   for id, chain in chains {
     for point in chain.points { thinning.kept.add(point) }
     if chain.points.size == 2 { thinning.straight.add(ends(chain.points)) }
@@ -42,12 +48,16 @@ pub fn thin(chains: [Chain], width: Size, tolerance: Tolerance) -> List<Simplifi
   // times. Taking the smallest triangle first would leave about twice as many points on a curve.
   var longest = 2
   while not thinning.queue.is_empty() {
+    invariant are_lines_of(thinning.lines, chains, tolerance)
+
     var later = Deque<Candidate>()
     while thinning.queue.pop_front() is some(candidate) {
+      invariant are_lines_of(thinning.lines, chains, tolerance)
+
       if candidate.span > longest {
         later.push_back(candidate)
       } else {
-        thinning.try_to_drop(candidate, tolerance)
+        thinning.try_to_drop(candidate)
       }
     }
 
@@ -67,14 +77,18 @@ fn Thinning.enqueue(edit self, chain: ChainId, at: Int) {
   @queue.push_back(Candidate { span: neighbors.after - neighbors.before, chain, at })
 }
 
-fn Thinning.try_to_drop(edit self, candidate: Candidate, tolerance: Tolerance) {
+fn Thinning.try_to_drop(edit self, candidate: Candidate) {
+  claim @lines.size == (old @lines).size and every id, line in @lines {
+    line.points == (old @lines)[id].points and identical(line.tolerance, (old @lines)[id].tolerance)
+  }
+
   Candidate { span, chain, at } = candidate
   edit line = @lines[chain]
   neighbors = line.neighbors(at) else return
 
   // If a neighbor has gone since, it's in the queue again with its new span.
   if neighbors.after - neighbors.before != span { return }
-  if would_double_an_edge(line, @straight) or not line.can_spare(at, tolerance) { return }
+  if would_double_an_edge(line, @straight) or not line.can_spare(at) { return }
   if @kept.find_in(line.corner(at)) is some(obstacle) {
     @blocked_by.get_or_insert(obstacle, []).push(candidate)
     return
@@ -105,4 +119,19 @@ fn would_double_an_edge(line: Line, straight: Set<(Point, Point)>) -> Bool {
 fn ends(points: [Point]) -> (Point, Point) {
   (a, b) = (points[0], points[points.size - 1])
   if (a.y, a.x) <= (b.y, b.x) { (a, b) } else { (b, a) }
+}
+
+// Each chain has the same regions as before, and only lost points that the tolerance allows.
+pub spec fn are_thinned(chains: [Chain], thinned: [SimplifiedChain], tolerance: Tolerance) -> Bool {
+  thinned.size == chains.size and every id, chain in chains {
+    thinned[id].left == chain.left
+      and thinned[id].right == chain.right
+      and is_thinned(chain.points, thinned[id].points, tolerance)
+  }
+}
+
+spec fn are_lines_of(lines: [Line], chains: [Chain], tolerance: Tolerance) -> Bool {
+  lines.size == chains.size and every id, line in lines {
+    line.points == chains[id].points and identical(line.tolerance, tolerance)
+  }
 }

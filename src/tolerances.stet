@@ -17,8 +17,11 @@ ToleranceError is Shown {
 
 // The square of a distance in cells, as a fraction.
 pub type Tolerance { numerator: Integer, denominator: Integer }
+  claim @numerator.value() >= 0 and @denominator.value() > 0
 
 pub fn Tolerance.new(cells: F64) -> Tolerance fails ToleranceError {
+  claim fails == (cells.is_nan() or cells < 0.0 or cells == F64.infinity())
+
   if not cells.is_finite() { fail :not_finite }
   if cells < 0.0 { fail :negative }
 
@@ -34,18 +37,29 @@ pub fn Tolerance.new(cells: F64) -> Tolerance fails ToleranceError {
 
 // Returns true if every point of a path is within the tolerance of the edge between its two ends.
 pub fn Tolerance.allows_shortcut(self, path: [Point]) -> Bool {
+  require path.size >= 2
+  claim result == @spans(path, 0, path.size - 1)
+
   (from, to) = (path[0], path[path.size - 1])
 
   // These are the squares of the greatest distances. One that's measured across the edge is
   // multiplied by the edge's length, which makes it a whole number.
   var past_ends: i128 = 0, across: i128 = 0
-  for point in path[1..path.size - 1] {
+  for at in 1..path.size - 1 {
+    invariant past_ends >= 0 and across >= 0
+    invariant (@covers(past_ends, 1) and @covers(across, exact_dot(from, to, to)))
+      == every done in 1..at { @is_near(path[done], from, to) }
+
+    point = path[at]
     if dot(from, to, point) <= 0 {
       past_ends = max(past_ends, dot(from, point, point))
     } else if dot(to, from, point) <= 0 {
       past_ends = max(past_ends, dot(to, point, point))
     } else {
       area = i128(twice_area(from, to, point))
+      prove area == exact_cross(from, to, point)
+      prove @is_near(point, from, to) == @covers(area * area, exact_dot(from, to, to))
+      proof covers_greater(self, across, area * area, exact_dot(from, to, to))
       across = max(across, area * area)
     }
   }
@@ -54,6 +68,9 @@ pub fn Tolerance.allows_shortcut(self, path: [Point]) -> Bool {
 }
 
 fn Tolerance.is_at_least(self, numerator: i128, denominator: i128) -> Bool {
+  proved require denominator >= 0
+  claim result == @covers(numerator, denominator)
+
   if numerator == 0 { return true }
   distance = Integer.from_i128(numerator).mul(@denominator)
   distance.compare(Integer.from_i128(denominator).mul(@numerator)) <= 0
@@ -61,5 +78,39 @@ fn Tolerance.is_at_least(self, numerator: i128, denominator: i128) -> Bool {
 
 // The dot product of the ways from origin to a and to b.
 fn dot(origin: Point, a: Point, b: Point) -> i128 {
+  claim result == exact_dot(origin, a, b)
+
   i128(a.x - origin.x) * (b.x - origin.x) + i128(a.y - origin.y) * (b.y - origin.y)
+}
+
+// Each point between two positions of a path is near the edge that joins those two.
+pub spec fn Tolerance.spans(self, path: [Point], first: Int, last: Int) -> Bool {
+  0 <= first < last < path.size
+    and every at in first + 1..last { @is_near(path[at], path[first], path[last]) }
+}
+
+// The point is at most the tolerance from the nearest point of an edge.
+spec fn Tolerance.is_near(self, point: Point, from: Point, to: Point) -> Bool {
+  if exact_dot(from, to, point) <= 0 { return @covers(exact_dot(from, point, point), 1) }
+  if exact_dot(to, from, point) <= 0 { return @covers(exact_dot(to, point, point), 1) }
+  area = exact_cross(from, to, point)
+  @covers(area * area, exact_dot(from, to, to))
+}
+
+// The tolerance's square is at least this fraction.
+spec fn Tolerance.covers(self, numerator: Int, denominator: Int) -> Bool {
+  numerator * @denominator.value() <= denominator * @numerator.value()
+}
+
+spec fn exact_dot(origin: Point, a: Point, b: Point) -> Int {
+  (a.x - origin.x) * (b.x - origin.x) + (a.y - origin.y) * (b.y - origin.y)
+}
+
+spec fn exact_cross(origin: Point, a: Point, b: Point) -> Int {
+  (a.x - origin.x) * (b.y - origin.y) - (a.y - origin.y) * (b.x - origin.x)
+}
+
+proof fn covers_greater(tolerance: Tolerance, a: Int, b: Int, denominator: Int) {
+  claim tolerance.covers(max(a, b), denominator)
+    == (tolerance.covers(a, denominator) and tolerance.covers(b, denominator))
 }

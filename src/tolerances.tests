@@ -29,3 +29,9 @@ test "the smallest tolerances only allow a straight path, and the largest allows
   expect not allows(tiny, [(0, 0), (1, 0), (1 << 55, 1)])
   expect allows(F64.max_value(), [(0, 0), (1 << 55, 0), (0, 1)])
 }
+
+test "a whole tolerance of any size allows just that distance" {
+  cells = each(1, 3, 1000, (1 << 52) + 1, 1 << 53, 3 << 53)
+  expect allows(F64(cells), [(0, 0), (1, cells), (2, 0)])
+  expect not allows(F64(cells), [(0, 0), (1, cells + 1), (2, 0)])
+}

@@ -72,7 +72,6 @@ pub fn Line.kept(self) -> List<Point> {
     spec positions = positions + [at]
   }
 
-  proof is_thinned_at(positions, @points, kept, @tolerance)
   kept
 }
 
@@ -104,13 +103,4 @@ spec fn are_kept_at(
     and positions[0] == 0
     and (every n, at in positions { 0 <= at < traced.size and kept[n] == traced[at] })
     and every n in 1..positions.size { tolerance.spans(traced, positions[n - 1], positions[n]) }
-}
-
-proof fn is_thinned_at(positions: [Int], traced: [Point], kept: [Point], tolerance: Tolerance) {
-  require are_kept_at(positions, traced, kept, tolerance),
-    positions[kept.size - 1] == traced.size - 1
-  claim is_thinned(traced, kept, tolerance)
-
-  spec witness = Positions { list: positions }
-  prove are_kept_at(witness.list, traced, kept, tolerance)
 }

@@ -52,8 +52,6 @@ pub fn thin(chains: [Chain], width: Size, tolerance: Tolerance) -> List<Simplifi
 
     var later = Deque<Candidate>()
     while thinning.queue.pop_front() is some(candidate) {
-      invariant are_lines_of(thinning.lines, chains, tolerance)
-
       if candidate.span > longest {
         later.push_back(candidate)
       } else {

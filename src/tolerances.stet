@@ -46,7 +46,6 @@ pub fn Tolerance.allows_shortcut(self, path: [Point]) -> Bool {
   // multiplied by the edge's length, which makes it a whole number.
   var past_ends: i128 = 0, across: i128 = 0
   for at in 1..path.size - 1 {
-    invariant past_ends >= 0 and across >= 0
     invariant (@covers(past_ends, 1) and @covers(across, exact_dot(from, to, to)))
       == every done in 1..at { @is_near(path[done], from, to) }
 

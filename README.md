@@ -1,6 +1,6 @@
 # outlines
 
-Traces the exact borders of every region in a grid of labels, such as a selection, a mask or a classified image, and paints them back without loss. You get polygons with holes, the chains of border that neighbors share, a tree of what surrounds what, and the length of border between each pair of regions.
+Traces the exact borders of every region in a grid of labels, such as a selection, a mask or a classified image, and paints them back without loss. You get polygons with holes, the chains of border that neighbors share, a tree of what surrounds what, and the length of border between each pair of regions. You can also simplify the outlines, with no gaps or crossings.
 
 Add it to a Stet project with `stet add PATH local/outlines`, where PATH is this folder.
 
@@ -59,16 +59,60 @@ A trace returns an `Outlines`. Its regions are numbered from 0, in the reading o
 | `roots()`, `children(id)` | The tree. A region's parent is the innermost region that has it in a hole. |
 | `borders`, `shared_length(a, b)` | The number of cell sides between each pair of neighbors. |
 | `region_at(x, y)` | The region that a cell is in. |
+| `simplify(tolerance)` | The same map with fewer points. See Simplifying, below. |
 
-A ring is a list of `Side { chain, is_reversed }`. So to smooth or simplify a map without opening gaps, change each chain once, keep its ends, and join the chains as the rings say.
+A ring is a list of `Side { chain, is_reversed }`.
 
 `area()` is for polygons like those of a trace. If you make one that crosses itself, or has a hole outside it, its `area()` isn't the number of cells that it paints.
+
+## Simplifying
+
+Traced borders are staircases. `simplify` drops points from them, and moves no border by more than a tolerance, which is in cells and may have a fraction. It's still the same map: the polygons fill the grid with no gap or overlap, and every region has some area, and the same neighbors and parent.
+
+```stet
+import local/outlines { Grid }
+
+fn main() {
+  grid = Grid.new(4, 4, [
+    1, 1, 1, 0,
+    1, 1, 0, 0,
+    1, 0, 0, 0,
+    0, 0, 0, 0,
+  ])
+
+  simplified = outlines.trace(grid).simplify(1.0)
+  for polygon in simplified.polygons() {
+    points = polygon.outer.map(point => "{point.x},{point.y}").join(" ")
+    Console.print("label {polygon.label}, area {polygon.area()}: {points}")
+  }
+
+  Console.print("painted: {simplified.paint().cells}")
+}
+```
+```text
+label 1, area 4.5: 0,0 3,0 0,3
+label 0, area 11.5: 3,0 4,0 4,4 0,4 0,3
+painted: [1, 1, 0, 0, 1, 0, 0, 0, 0, 0, 0, 0, 0, 0, 0, 0]
+```
+
+It fails with a `ToleranceError` if the tolerance is negative, infinite or NaN, and for no other reason. The trace is left as it was, so you can try several tolerances on it.
+
+| In a `Simplified` | What it is |
+|-|-|
+| `regions`, `roots()`, `children(id)` | The trace's. So a region's `area` and `start` still describe its traced cells. |
+| `chains` | The trace's chains, with the same numbers and the same `left` and `right`, and the `points` that they kept. |
+| `polygon(id)`, `polygons()` | A region's `label`, `outer` contour and `holes`, whose edges may slant. Its `area()` is an exact F64, which may end in a half. |
+| `paint()` | A grid of the traced size, in which each cell has the label of the polygon that holds its center. A center on an edge goes to the side of greater x. A small region may get no cell. It never fails. |
+
+A chain keeps its ends and any corner of the grid, and gains no point. Each point that it drops is within the tolerance of the edge that replaces it. However large the tolerance, a point stays if edges would cross or touch without it, a region would have no area, or a border would jump over an island. Junctions never go, so a noisy image keeps most of its points.
+
+No point that's left could be dropped by itself, though another choice of points might be smaller. The same trace and tolerance always give the same answer. A tolerance of 0 drops nothing, and it takes about 0.71 to straighten a diagonal staircase. Distances are compared with the float's exact value, so 0.6, which is just under 3/5, doesn't allow a distance of exactly 3/5.
 
 ## Coordinates
 
 The point (x, y) is the top left corner of the cell in column x of row y, and y grows downward. A ring keeps its region on the right, so on a screen an outer ring runs clockwise and a hole's runs counterclockwise.
 
-A contour has a point at each turn and each junction, and doesn't repeat its first point at the end. With `trace`, no contour touches itself, though a hole may touch the outer contour or another hole at a point. With connected corners, a contour may pass a corner twice, but never crosses itself.
+A traced contour has a point at each turn and each junction, and a simplified one has those that its chains kept. Neither repeats its first point at the end. With `trace`, no contour touches itself, though a hole may touch the outer contour or another hole at a point. With connected corners, a contour may pass a corner twice, but never crosses itself.
 
 ## What's proved
 
@@ -81,18 +125,23 @@ For a trace, with corners connected or not:
 - **A region's parent is the nearest region that cuts it off from the outside,** and it has none if nothing does. `roots()` and `children(id)` list just the regions that the parents say, in order.
 - **`shared_length` is the number of cell sides between two regions.** `borders` has the same totals, in order, and no pair twice.
 
+For `simplify`:
+- **It fails exactly if the tolerance is negative, infinite or NaN.**
+- **The regions, with their labels, rings and parents, are the trace's,** and `roots()` and `children(id)` list what the parents say. Each chain has the same number, `left` and `right`.
+- **A chain keeps its ends and some of its other points, in order, and gains none. Each dropped point is within the tolerance of the edge that replaces it.** That's proved for the tolerance as a fraction. Turning the float into that fraction is only tested.
+
 For `paint`, with any polygons:
 - If it succeeds, they're all inside the grid, no two cover one cell, and each cell has the label of the one that does, or else the background.
 - If it fails, its reason is true. It names the first polygon that's outside the grid, or if there's none, the first gap or overlap in reading order. So it never refuses good polygons.
 
 `Grid.new` and `Grid.from_rows` fail exactly if the cells don't fill a rectangle, and otherwise keep each cell in its place.
 
-The claims are in outlines.stet, src/corners.stet and src/grid.stet, and those that take several calls are in proved.stet.
+The claims are in outlines.stet, src/corners.stet, src/grid.stet and src/simplified.stet, and those that take several calls are in proved.stet.
 
 ### Where the proofs stop
 - **They cover calls that return.** It's only tested that a call doesn't panic or run forever.
 - **Some facts are checked on every call,** and the proofs rest on those checks, which would panic. The main ones are that each ring closes, that no side of a chain is left out of the rings, and that a contour has no slanted edge. `Contour.of(points)` returns none if it has one. That each cell has its region's label is checked too, but that check is proved never to fail if `==` is symmetric and transitive.
-- **They're for the labels and ranks that this project uses:** Int, F64, u8, the demo's variant, and a label whose `==` can be any relation at all. The round trip is for Int, F64 and that label. Your program's `stet release` proves the claims that it needs again for your own types, which can take about a minute the first time.
+- **They're for the labels and ranks that this project uses:** Int, F64, u8, the demo's variant, and a label whose `==` can be any relation at all. The round trip is for Int, F64 and that label, and simplifying for Int and u8. Your program's `stet release` proves the claims that it needs again for your own types, which can take about a minute the first time.
 
 ## What's only tested
 - Where a contour begins, that it has a point at each turn and junction and nowhere else, and that it doesn't touch itself with `trace`.
@@ -103,8 +152,17 @@ The claims are in outlines.stet, src/corners.stet and src/grid.stet, and those t
 
 All but the last are compared with a slow model, as the proved rules are too, on every grid of 4 by 3 cells with two labels and of 3 by 3 with three, and on generated grids of up to 14 by 14. test/large.stet repaints grids of a million cells, and checks their areas, their total border and their trees. slow/dependent.sh releases a program that depends on the package. Run it after you change a proof, since `stet test` doesn't.
 
+For `simplify`, these are only tested:
+- That the slanted edges make the same map: no two cross or touch except at their ends, the grid's corners stay, every region has some area, and each chain has its regions beside it.
+- That nothing needless stays, and that a tolerance of 0 drops nothing.
+- The polygons, their areas, and `paint()`.
+
+They're compared with a slow model of their own, on the same small and generated grids, and on islands in grids of up to 39 by 39. test/large_simplified.stet checks the distances, the areas, the order of the regions along each row and the painting on grids of a million cells or more.
+
 ## Speed
 
 Time grows about in step with the number of cells and the amount of border. On one core, a map of 4096 by 4096 cells with some 1,600 regions is traced in 0.6 s and painted in 0.1 s. The worst case is a checkerboard, where every cell is a region. At that size it takes 18 s to trace, and 9 GB with all its polygons. A grid can have up to 2^32 runs of equal cells in its rows, which is the limit of the union-find that groups them.
+
+Simplifying a million cells of noise takes under a second at any tolerance, and a diagonal border across 4096 by 4096 takes 5 ms. Time grows about in step with the number of traced points. The worst case found is a tight spiral with a tolerance as large as the grid, which takes 1.5 s at 1024 by 1024, and 8 s at 2048 by 2048.
 
 `paint` needs memory for each row that each vertical edge passes, even if it then fails. So 10,000 overlapping boxes that are 4096 high take 1.9 GB. Limit the length of the edges, and not just the grid's size, before you paint a stranger's polygons.

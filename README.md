@@ -163,6 +163,6 @@ They're compared with a slow model of their own, on the same small and generated
 
 Time grows about in step with the number of cells and the amount of border. On one core, a map of 4096 by 4096 cells with some 1,600 regions is traced in 0.6 s and painted in 0.1 s. The worst case is a checkerboard, where every cell is a region. At that size it takes 18 s to trace, and 9 GB with all its polygons. A grid can have up to 2^32 runs of equal cells in its rows, which is the limit of the union-find that groups them.
 
-Simplifying a million cells of noise takes under a second at any tolerance, and a diagonal border across 4096 by 4096 takes 5 ms. Time grows about in step with the number of traced points. The worst case found is a tight spiral with a tolerance as large as the grid, which takes 1.5 s at 1024 by 1024, and 8 s at 2048 by 2048.
+Simplifying a million cells of noise takes about a second at any tolerance, and a diagonal border across 4096 by 4096 takes 5 ms. Time grows about in step with the number of traced points. The worst case found is a tight spiral with a tolerance as large as the grid, which takes 1.5 s at 1024 by 1024, and 8 s at 2048 by 2048.
 
 `paint` needs memory for each row that each vertical edge passes, even if it then fails. So 10,000 overlapping boxes that are 4096 high take 1.9 GB. Limit the length of the edges, and not just the grid's size, before you paint a stranger's polygons.

@@ -1,7 +1,7 @@
 # Notes
 
 ## Open questions about the spec
-None.
+- Which tolerance does a border get when the labels on its two sides have different ones? A region's outline is meant both to move no farther than its label's tolerance, and to lose the points that this tolerance makes needless. But neighbors share one border (rules 3 and 7), so it can't do both for both. It gets the smaller tolerance, which keeps rule 9. So beside a finer neighbor, a region keeps points that its own tolerance would drop.
 
 ## Rules that must always hold
 1. Painting the polygons back gives the grid that I traced, cell for cell.
@@ -12,6 +12,8 @@ None.
 6. The border that two regions share is as long as the number of cell sides between them.
 7. Simplified polygons fill the grid's rectangle with no gap and no overlap, and every region is still there, with the same neighbors and the same parent.
 8. No point of a traced border is farther than my tolerance from the simplified one.
+9. No point of a region's traced outline is farther from its simplified outline than the tolerance that I gave its label.
+10. If I give every label the same tolerance, I get exactly what that one tolerance gives.
 
 ## Other rules
 - Labels only need `==`, which has to be symmetric and transitive. Ranks need `<`.
@@ -32,9 +34,11 @@ None.
 
 ### Simplifying
 - A tolerance that's negative, infinite or NaN is refused, and nothing else fails. -0.0 counts as 0, which drops nothing.
+- With a tolerance for each label, every region's is checked, even if the region has no point to lose, and the error is for the lowest-numbered region with a bad one. A label that isn't in the grid is never asked about. A region's tolerance is that of its `label`, which is its first cell's.
+- With a tolerance for each label, a chain's tolerance in the rules below is the smaller of its two regions'. Regions that only touch it at an end don't count.
 - A chain keeps some of its points, in order, and gains none. It keeps its ends and any corner of the grid, and the regions on both sides use it.
 - Each dropped point is at most the tolerance from the nearest point of the edge that replaces it. That's compared exactly with the float that was given, so 0.6, which as a float is just under 3/5, doesn't allow a distance of exactly 3/5.
 - Two edges meet only at a point that's an end of both, every region has some area, and each chain has its left and right regions beside it all the way along. Points stay wherever that needs them.
-- No point that's left could be dropped by itself within those rules. The answer needn't have the fewest points possible, but the same trace and tolerance always give the same one.
+- No point that's left could be dropped by itself within those rules. The answer needn't have the fewest points possible, but the same trace and tolerances always give the same one.
 - The result's `regions` are the trace's, so a region's `area` and `start` still describe its traced cells. Its polygon has the new area.
 - When the result is painted, a cell takes the label of the polygon that holds its center. A center on an edge goes to the side of greater x. A small region may get no cell.

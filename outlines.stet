@@ -160,10 +160,15 @@ pub fn Outlines.simplify<L: Copy>(self, tolerance: F64) -> Simplified<L> fails T
   claim fails == (tolerance < 0.0 or tolerance == F64.infinity() or tolerance.is_nan())
   claim if succeeds {
     identical(result.regions, @regions)
-      and thinning.are_thinned(@chains, result.chains, Tolerance(tolerance))
+      and result.chains.size == @chains.size
+      and every id, chain in @chains {
+        thinning.is_thinned_chain(chain, result.chains[id], Tolerance(tolerance))
+      }
   }
 
-  simplified.of(@regions, @chains, @region_ids.width, @region_ids.height, Tolerance(tolerance))
+  exact = Tolerance(tolerance)
+  of_chains = List<read Tolerance>.filled(@chains.size, exact)
+  simplified.of(@regions, @chains, @region_ids.width, @region_ids.height, of_chains)
 }
 
 // Paints polygons into a new grid. A polygon covers the cells that are inside an odd number of its

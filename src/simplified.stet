@@ -27,13 +27,16 @@ pub fn of<L: Copy>(
   chains: [Chain],
   width: Size,
   height: Size,
-  tolerance: Tolerance,
+  tolerances: [read Tolerance],  // One for each chain.
 ) -> Simplified<L> {
-  proved require nesting.lists_children(regions)
-  claim identical(result.regions, regions)
-    and thinning.are_thinned(chains, result.chains, tolerance)
+  from regions
+  proved require nesting.lists_children(regions) and tolerances.size == chains.size
+  claim identical(result.regions, regions) and result.chains.size == chains.size
+  claim every id, chain in chains {
+    thinning.is_thinned_chain(chain, result.chains[id], tolerances[id])
+  }
 
-  thinned = thinning.thin(chains, width, tolerance)
+  thinned = thinning.thin(chains, width, tolerances)
   Simplified { regions: copy regions, chains: thinned, width, height }
 }
 

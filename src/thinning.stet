@@ -27,11 +27,14 @@ type Thinning {
   blocked_by: Map<Point, List<Candidate>> = Map(),
 }
 
-pub fn thin(chains: [Chain], width: Size, tolerance: Tolerance) -> List<SimplifiedChain> {
-  claim are_thinned(chains, result, tolerance)
+// Each chain has its own tolerance.
+pub fn thin(chains: [Chain], width: Size, tolerances: [read Tolerance]) -> List<SimplifiedChain> {
+  proved require tolerances.size == chains.size
+  claim result.size == chains.size
+    and every id, chain in chains { is_thinned_chain(chain, result[id], tolerances[id]) }
 
   var thinning = Thinning {
-    lines: chains.map(chain => Line(chain.points, tolerance)),
+    lines: List.filled_by(chains.size, id => Line(chains[id].points, tolerances[id])),
     kept: PointSet(width),
   }
 
@@ -48,7 +51,7 @@ pub fn thin(chains: [Chain], width: Size, tolerance: Tolerance) -> List<Simplifi
   // times. Taking the smallest triangle first would leave about twice as many points on a curve.
   var longest = 2
   while not thinning.queue.is_empty() {
-    invariant are_lines_of(thinning.lines, chains, tolerance)
+    invariant are_lines_of(thinning.lines, chains, tolerances)
 
     var later = Deque<Candidate>()
     while thinning.queue.pop_front() is some(candidate) {
@@ -119,17 +122,19 @@ fn ends(points: [Point]) -> (Point, Point) {
   if (a.y, a.x) <= (b.y, b.x) { (a, b) } else { (b, a) }
 }
 
-// Each chain has the same regions as before, and only lost points that the tolerance allows.
-pub spec fn are_thinned(chains: [Chain], thinned: [SimplifiedChain], tolerance: Tolerance) -> Bool {
-  thinned.size == chains.size and every id, chain in chains {
-    thinned[id].left == chain.left
-      and thinned[id].right == chain.right
-      and is_thinned(chain.points, thinned[id].points, tolerance)
-  }
+// The chain has the same regions as before, and only lost points that the tolerance allows.
+pub spec fn is_thinned_chain(
+  traced: Chain,
+  thinned: SimplifiedChain,
+  tolerance: Tolerance,
+) -> Bool {
+  thinned.left == traced.left
+    and thinned.right == traced.right
+    and is_thinned(traced.points, thinned.points, tolerance)
 }
 
-spec fn are_lines_of(lines: [Line], chains: [Chain], tolerance: Tolerance) -> Bool {
-  lines.size == chains.size and every id, line in lines {
-    line.points == chains[id].points and identical(line.tolerance, tolerance)
+spec fn are_lines_of(lines: [Line], chains: [Chain], tolerances: [read Tolerance]) -> Bool {
+  lines.size == chains.size and tolerances.size == chains.size and every id, line in lines {
+    line.points == chains[id].points and identical(line.tolerance, tolerances[id])
   }
 }

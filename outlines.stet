@@ -171,6 +171,21 @@ pub fn Outlines.simplify<L: Copy>(self, tolerance: F64) -> Simplified<L> fails T
   simplified.of(@regions, @chains, @region_ids.width, @region_ids.height, of_chains)
 }
 
+// The same, with a tolerance for each label. A border between two regions takes the smaller of
+// theirs, so no outline moves farther than its label allows. It only fails if a region's tolerance
+// is negative, infinite or NaN, and the error is for the first such region.
+pub fn Outlines.simplify_by_label<L: Copy>(self, tolerance: pure fn(L) -> F64) -> Simplified<L>
+    fails ToleranceError {
+  of_regions = @regions.map(region => Tolerance(tolerance(region.label)))
+  var of_chains = List<read Tolerance>()
+  for chain in @chains {
+    right = of_regions[chain.right]
+    of_chains.push(if chain.left is some(left) { of_regions[left].min(right) } else { right })
+  }
+
+  simplified.of(@regions, @chains, @region_ids.width, @region_ids.height, of_chains)
+}
+
 // Paints polygons into a new grid. A polygon covers the cells that are inside an odd number of its
 // contours, whichever way round they run. The order of the polygons doesn't matter, since it fails
 // if two cover one cell. It also fails if none covers a cell, unless you give a background.

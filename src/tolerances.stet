@@ -35,6 +35,11 @@ pub fn Tolerance.new(cells: F64) -> Tolerance fails ToleranceError {
   }
 }
 
+pub fn Tolerance.min(self, other: Tolerance) -> read Tolerance {
+  order = @numerator.mul(other.denominator).compare(other.numerator.mul(@denominator))
+  if order <= 0 { self } else { other }
+}
+
 // Returns true if every point of a path is within the tolerance of the edge between its two ends.
 pub fn Tolerance.allows_shortcut(self, path: [Point]) -> Bool {
   require path.size >= 2

@@ -35,3 +35,9 @@ test "a whole tolerance of any size allows just that distance" {
   expect allows(F64(cells), [(0, 0), (1, cells), (2, 0)])
   expect not allows(F64(cells), [(0, 0), (1, cells + 1), (2, 0)])
 }
+
+test "the smaller of two tolerances is that of the smaller float" {
+  sizes = [0.0, 5e-324, 0.5, F64(1).nextafter(0.0), 1.0, 1.5, 2.0, 1e16, F64.max_value()]
+  (a, b) = (each(sizes), each(sizes))
+  expect Tolerance(a).min(Tolerance(b)) == Tolerance(min(a, b))
+}

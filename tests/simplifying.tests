@@ -4,10 +4,14 @@ import outlines { Grid, Outlines, Point, Simplified, trace, trace_connecting_cor
 
 import ./samples { path, picture }
 
-// Returns the points of each chain that lost some.
 fn changed(traced: Outlines<Char>, tolerance: F64) -> List<List<Point>> {
+  changed_in(traced, traced.simplify(tolerance))
+}
+
+// Returns the points of each chain that lost some.
+pub fn changed_in(traced: Outlines<Char>, simplified: Simplified<Char>) -> List<List<Point>> {
   var lists = List<List<Point>>()
-  for id, chain in traced.simplify(tolerance).chains {
+  for id, chain in simplified.chains {
     if chain.points != traced.chains[id].points { lists.push(chain.points) }
   }
 
@@ -90,13 +94,17 @@ test "cells that connect by a corner become two triangles that meet there" {
   expect pair.outer.size == 6 and pair.outer.count(point => point == Point { x: 2, y: 2 }) == 2
 }
 
-test "a disc keeps few of its points, and its first is one of them" {
+pub fn traced_disc() -> Outlines<Int> {
   cells = List.filled_by(220 * 220, at => {
     (x, y) = (F64(at % 220) - 109.5, F64(at / 220) - 109.5)
     Int(x * x + y * y <= 10_000.0)
   })
 
-  traced = trace(Grid.new(220, 220, cells))
+  trace(Grid.new(220, 220, cells))
+}
+
+test "a disc keeps few of its points, and its first is one of them" {
+  traced = traced_disc()
   expect traced.polygon(1).outer.size == 468
 
   [around, disc] = traced.simplify(1.0).polygons() else panic("there are two regions")

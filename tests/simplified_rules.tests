@@ -1,6 +1,7 @@
 // Checks the rules for simplifying on many grids, against the model.
 
 import outlines { Outlines, Point, Ring, Simplified }
+import random
 
 import ./maps { Paths }
 import ./samples { Sample }
@@ -27,11 +28,60 @@ test "the rules hold for generated islands in winding borders" (seed: u64) {
   for quarters in [4, 9, 20, 400] { check_rules(samples.islands(seed), quarters) }
 }
 
+test "the rules hold for every small grid of three labels, each with its own tolerance" {
+  set_time_limit(120s)
+  samples.each_small(3, 3, 3, sample => check_rules_by_label(sample, [400, 0, 3]))
+}
+
+test "the rules hold for generated grids and islands, with a tolerance for each label" (seed: u64) {
+  set_time_limit(120s)
+  var rng = random.new(~seed)
+  for sample in [samples.generated(seed), samples.islands(seed)] {
+    for _ in 0..3 {
+      check_rules_by_label(sample, List.filled_by(4, _ => [0, 3, 4, 6, 11, 400][rng.below(6)]))
+    }
+  }
+}
+
 // The tolerance is in quarters of a cell.
 fn check_rules(sample: Sample, quarters: Int) {
   traced = sample.trace()
   simplified = traced.simplify(F64(quarters) / 4.0)
+  check_simplified(traced, simplified, sample, traced.regions.map(_ => quarters))
+  expect sample.trace().simplify(F64(quarters) / 4.0).chains == simplified.chains
+  expect traced.simplify_by_label(_ => F64(quarters) / 4.0).chains == simplified.chains
+}
+
+fn check_rules_by_label(sample: Sample, quarters: [Int]) {
+  traced = sample.trace()
+  tolerances = quarters.map(count => F64(count) / 4.0)
+  simplified = traced.simplify_by_label(label => tolerances[label])
+  check_simplified(traced, simplified, sample, traced.regions.map(region => quarters[region.label]))
+  expect sample.trace().simplify_by_label(label => tolerances[label]).chains == simplified.chains
+}
+
+// For each chain, the tolerance of every region whose outline it's in, in quarters of a cell.
+type Limits = List<List<Int>>
+
+fn limits_of(traced: Outlines<Int>, region_quarters: [Int]) -> Limits {
+  var limits = List.filled(traced.chains.size, List<Int>())
+  for id, region in traced.regions {
+    for side in region.outer + region.holes.flat_map(hole => hole.ring) {
+      limits[side.chain].push(region_quarters[id])
+    }
+  }
+
+  limits
+}
+
+fn check_simplified(
+  traced: Outlines<Int>,
+  simplified: Simplified<Int>,
+  sample: Sample,
+  region_quarters: [Int],
+) {
   paths = simplified.chains.map(chain => chain.points)
+  limits = limits_of(traced, region_quarters)
 
   expect simplified.regions == traced.regions and simplified.roots() == traced.roots()
   expect every id in 0..traced.regions.size { simplified.children(id) == traced.children(id) }
@@ -39,15 +89,14 @@ fn check_rules(sample: Sample, quarters: Int) {
     == traced.chains.map(chain => (chain.left, chain.right))
 
   for id, chain in traced.chains {
-    expect is_thinned(chain.points, paths[id], sample, quarters)
+    expect limits[id].all(quarters => is_thinned(chain.points, paths[id], sample, quarters))
     expect maps.is_clear(paths, id)
-    expect quarters > 0 or paths[id] == chain.points
+    expect not limits[id].has(0) or paths[id] == chain.points
   }
 
   expect maps.has_its_regions(traced, paths)
-  check_nothing_needless(traced, paths, sample, quarters)
+  check_nothing_needless(traced, paths, sample, limits)
   check_polygons(traced, simplified, paths, sample)
-  expect sample.trace().simplify(F64(quarters) / 4.0).chains == simplified.chains
 }
 
 // Returns true if a chain kept its ends and the grid's corners, in order, gained no point, and
@@ -69,12 +118,13 @@ fn is_thinned(traced: [Point], kept: [Point], sample: Sample, quarters: Int) -> 
   next == kept.size
 }
 
-fn check_nothing_needless(traced: Outlines<Int>, paths: Paths, sample: Sample, quarters: Int) {
+fn check_nothing_needless(traced: Outlines<Int>, paths: Paths, sample: Sample, limits: Limits) {
   var fewer = copy paths
   for id, path in paths {
+    points = traced.chains[id].points
     for at in 1..path.size - 1 {
       fewer[id] = path[..at] + path[at + 1..]
-      expect not (is_thinned(traced.chains[id].points, fewer[id], sample, quarters)
+      expect not (limits[id].all(quarters => is_thinned(points, fewer[id], sample, quarters))
         and maps.is_clear(fewer, id)
         and maps.has_its_regions(traced, fewer))
     }

@@ -2,7 +2,7 @@
 // optional argument is the length of a grid's side.
 
 import math { tau }
-import outlines { Grid, Outlines, Point, Simplified }
+import outlines { Grid, Outlines, Point, Simplified, ToleranceError }
 import random
 
 // For a million cells. The slowest shape takes a second or two, and quadratic time would be
@@ -40,38 +40,55 @@ fn run(name: Str, width: Size, height: Size, label: fn(Int, Int) -> Int) {
   cells = List.filled_by(width * height, at => u8(label(at % width, at / width)))
   grid = Grid.new(width, height, cells)
   traced = outlines.trace_connecting_corners(grid, each_label => each_label)
-  traced_count = traced.chains.sum(chain => chain.points.size)
   for tolerance in [1.0, 8.5, 1e9] {
-    started = Clock.monotonic()
-    simplified = traced.simplify(tolerance)
-    taken = Clock.monotonic() - started
-    if taken > time_limit * max(grid.cells.size >> 20, 1) { panic("simplifying took {taken}") }
-
-    areas = simplified.polygons().map(polygon => polygon.area())
-    if areas.any(area => area <= 0.0) { panic("a region has no area") }
-    if areas.sum() != F64(width * height) { panic("the areas don't add up") }
-    check_distances(traced, simplified, tolerance)
-    check_rows(simplified, width, height)
-
-    count = simplified.chains.sum(chain => chain.points.size)
-    Console.print("{name} at {tolerance}: {count} of {traced_count} points in {taken.ms()} ms")
+    check("{name} at {tolerance}", grid, traced, [tolerance; 4], () => traced.simplify(tolerance))
   }
+
+  mixed = [1e9, 8.5, 0.0, 1.0]
+  check("{name} by label", grid, traced, mixed, () => traced.simplify_by_label(at => mixed[at]))
 }
 
-fn check_distances(traced: Outlines<u8>, simplified: Simplified<u8>, tolerance: F64) {
-  for id, chain in traced.chains {
-    kept = simplified.chains[id].points
-    var next = 1
-    for point in chain.points[1..] {
-      if point == kept[next] {
-        next += 1
-      } else if distance(point, kept[next - 1], kept[next]) > tolerance + 1e-9 {
-        panic("a dropped point is too far from its edge")
-      }
-    }
+// There's a tolerance for each label.
+fn check(
+  name: Str,
+  grid: Grid<u8>,
+  traced: Outlines<u8>,
+  tolerances: [F64],
+  simplify: fn() -> Simplified<u8> fails ToleranceError,
+) {
+  started = Clock.monotonic()
+  simplified = simplify()
+  taken = Clock.monotonic() - started
+  if taken > time_limit * max(grid.cells.size >> 20, 1) { panic("simplifying took {taken}") }
 
-    if kept[0] != chain.points[0] or next != kept.size { panic("a chain gained a point") }
+  areas = simplified.polygons().map(polygon => polygon.area())
+  if areas.any(area => area <= 0.0) { panic("a region has no area") }
+  if areas.sum() != F64(grid.cells.size) { panic("the areas don't add up") }
+  for region in traced.regions {
+    for side in region.outer + region.holes.flat_map(hole => hole.ring) {
+      kept = simplified.chains[side.chain].points
+      check_distances(traced.chains[side.chain].points, kept, tolerances[region.label])
+    }
   }
+
+  check_rows(simplified, grid.width, grid.height)
+
+  traced_count = traced.chains.sum(chain => chain.points.size)
+  count = simplified.chains.sum(chain => chain.points.size)
+  Console.print("{name}: {count} of {traced_count} points in {taken.ms()} ms")
+}
+
+fn check_distances(traced: [Point], kept: [Point], tolerance: F64) {
+  var next = 1
+  for point in traced[1..] {
+    if point == kept[next] {
+      next += 1
+    } else if distance(point, kept[next - 1], kept[next]) > tolerance + 1e-9 {
+      panic("a dropped point is too far from its edge")
+    }
+  }
+
+  if kept[0] != traced[0] or next != kept.size { panic("a chain gained a point") }
 }
 
 fn distance(point: Point, from: Point, to: Point) -> F64 {

@@ -9,6 +9,7 @@ import ./src/crossings
 import ./src/enclosing
 import ./src/geometry
 import ./src/grid
+import ./src/lines
 import ./src/nesting
 import ./src/painting
 import ./src/polygons
@@ -176,14 +177,56 @@ pub fn Outlines.simplify<L: Copy>(self, tolerance: F64) -> Simplified<L> fails T
 // is negative, infinite or NaN, and the error is for the first such region.
 pub fn Outlines.simplify_by_label<L: Copy>(self, tolerance: pure fn(L) -> F64) -> Simplified<L>
     fails ToleranceError {
+  claim succeeds == every region in @regions { tolerances.is_valid(tolerance(region.label)) }
+  claim if fails error {
+    any id, region in @regions {
+      tolerances.is_error_for(error, tolerance(region.label))
+        and every earlier in 0..id { tolerances.is_valid(tolerance(@regions[earlier].label)) }
+    }
+  }
+
+  claim if succeeds {
+    identical(result.regions, @regions) and result.chains.size == @chains.size
+  }
+
+  // Every chain of a region's outline stays within that region's tolerance.
+  claim if succeeds {
+    every id, chain in @chains {
+      every owner, region in @regions {
+        if chain.left == owner or chain.right == owner {
+          thinning.is_thinned_chain(chain, result.chains[id], Tolerance(tolerance(region.label)))
+        }
+      }
+    }
+  }
+
   of_regions = @regions.map(region => Tolerance(tolerance(region.label)))
   var of_chains = List<read Tolerance>()
-  for chain in @chains {
+  for done, chain in @chains {
+    invariant of_chains.size == done and every id, smaller in of_chains {
+      every owner, own in of_regions {
+        if @chains[id].left == owner or @chains[id].right == owner { smaller.is_at_most(own) }
+      }
+    }
+
+    invariant every smaller in of_chains {
+      any own in of_regions { identical(smaller, own) }
+    }
+
     right = of_regions[chain.right]
     of_chains.push(if chain.left is some(left) { of_regions[left].min(right) } else { right })
   }
 
-  simplified.of(@regions, @chains, @region_ids.width, @region_ids.height, of_chains)
+  map = simplified.of(@regions, @chains, @region_ids.width, @region_ids.height, of_chains)
+  prove every id, chain in @chains {
+    every own in of_regions {
+      if of_chains[id].is_at_most(own) { thinning.is_thinned_chain(chain, map.chains[id], own) }
+    }
+  } by {
+    lines.thinned_within_larger(chain.points, map.chains[id].points, of_chains[id], own)
+  }
+
+  map
 }
 
 // Paints polygons into a new grid. A polygon covers the cells that are inside an odd number of its

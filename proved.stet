@@ -1,7 +1,7 @@
 // The spec's promises that take more than one call to state. Each function makes the real calls.
 // This isn't a pub module, so the package's users can't import it.
 
-import ./outlines { Grid, Outlines, Polygon, RegionId }
+import ./outlines { Grid, Outlines, Polygon, RegionId, Simplified }
 import ./src/crossings { covers }
 import ./src/painting { layers }
 import ./src/paths { id_at }
@@ -61,6 +61,25 @@ pub fn area_of_polygon<L: Copy>(traced: Outlines<L>, region: RegionId) -> Int {
   claim result == traced.regions[region].area and result == traced.ids().cells.count_of(region)
 
   traced.polygon(region).area()
+}
+
+// The claims of simplify_by_label hold for any way of giving tolerances, and not just for those
+// that the tests use.
+pub fn simplify_by_any_tolerances(
+  traced: Outlines<Int>,
+  tolerance: pure fn(Int) -> F64,
+) -> Simplified<Int> {
+  claim succeeds
+    == every region in traced.regions { 0.0 <= tolerance(region.label) < F64.infinity() }
+
+  traced.simplify_by_label(tolerance)
+}
+
+// Giving every label the same tolerance gives what that one tolerance does.
+pub fn simplify_both_ways(traced: Outlines<Int>, tolerance: F64) -> Bool {
+  claim if succeeds { result }
+
+  traced.simplify_by_label(_ => tolerance).chains == traced.simplify(tolerance).chains
 }
 
 fn paint_back<L: Equal + Copy>(traced: Outlines<L>, labels: Grid<L>) -> Grid<L> {

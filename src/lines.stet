@@ -92,6 +92,24 @@ pub spec fn is_thinned(traced: [Point], kept: [Point], tolerance: Tolerance) -> 
   }
 }
 
+pub proof fn thinned_within_larger(
+  traced: [Point],
+  kept: [Point],
+  smaller: Tolerance,
+  larger: Tolerance,
+) {
+  require smaller.is_at_most(larger), is_thinned(traced, kept, smaller)
+  claim is_thinned(traced, kept, larger)
+
+  prove every first: Int {
+    every last: Int {
+      if smaller.spans(traced, first, last) { larger.spans(traced, first, last) }
+    }
+  } by {
+    tolerances.larger_spans(smaller, larger, traced, first, last)
+  }
+}
+
 spec fn are_kept_at(
   positions: [Int],
   traced: [Point],

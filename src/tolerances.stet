@@ -21,6 +21,7 @@ pub type Tolerance { numerator: Integer, denominator: Integer }
 
 pub fn Tolerance.new(cells: F64) -> Tolerance fails ToleranceError {
   claim fails == (cells.is_nan() or cells < 0.0 or cells == F64.infinity())
+  claim if fails error { is_error_for(error, cells) }
 
   if not cells.is_finite() { fail :not_finite }
   if cells < 0.0 { fail :negative }
@@ -36,6 +37,9 @@ pub fn Tolerance.new(cells: F64) -> Tolerance fails ToleranceError {
 }
 
 pub fn Tolerance.min(self, other: Tolerance) -> read Tolerance {
+  claim identical(result, self) or identical(result, other)
+  claim result.is_at_most(self) and result.is_at_most(other)
+
   order = @numerator.mul(other.denominator).compare(other.numerator.mul(@denominator))
   if order <= 0 { self } else { other }
 }
@@ -87,6 +91,19 @@ fn dot(origin: Point, a: Point, b: Point) -> i128 {
   i128(a.x - origin.x) * (b.x - origin.x) + i128(a.y - origin.y) * (b.y - origin.y)
 }
 
+pub spec fn is_valid(cells: F64) -> Bool { cells.is_finite() and cells >= 0.0 }
+
+pub spec fn is_error_for(error: ToleranceError, cells: F64) -> Bool {
+  match error {
+    :negative => cells.is_finite() and cells < 0.0
+    :not_finite => not cells.is_finite()
+  }
+}
+
+pub spec fn Tolerance.is_at_most(self, other: Tolerance) -> Bool {
+  other.covers(@numerator.value(), @denominator.value())
+}
+
 // Each point between two positions of a path is near the edge that joins those two.
 pub spec fn Tolerance.spans(self, path: [Point], first: Int, last: Int) -> Bool {
   0 <= first < last < path.size
@@ -117,4 +134,28 @@ spec fn exact_cross(origin: Point, a: Point, b: Point) -> Int {
 proof fn covers_greater(tolerance: Tolerance, a: Int, b: Int, denominator: Int) {
   claim tolerance.covers(max(a, b), denominator)
     == (tolerance.covers(a, denominator) and tolerance.covers(b, denominator))
+}
+
+pub proof fn larger_spans(
+  smaller: Tolerance,
+  larger: Tolerance,
+  path: [Point],
+  first: Int,
+  last: Int,
+) {
+  require smaller.is_at_most(larger), smaller.spans(path, first, last)
+  claim larger.spans(path, first, last)
+
+  (from, to) = (path[first], path[last])
+  prove every at in first + 1..last { larger.is_near(path[at], from, to) } by {
+    area = exact_cross(from, to, path[at])
+    larger_covers(smaller, larger, exact_dot(from, path[at], path[at]), 1)
+    larger_covers(smaller, larger, exact_dot(to, path[at], path[at]), 1)
+    larger_covers(smaller, larger, area * area, exact_dot(from, to, to))
+  }
+}
+
+proof fn larger_covers(smaller: Tolerance, larger: Tolerance, numerator: Int, denominator: Int) {
+  require smaller.is_at_most(larger), denominator >= 0
+  claim if smaller.covers(numerator, denominator) { larger.covers(numerator, denominator) }
 }

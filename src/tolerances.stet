@@ -149,9 +149,9 @@ pub proof fn larger_spans(
   (from, to) = (path[first], path[last])
   prove every at in first + 1..last { larger.is_near(path[at], from, to) } by {
     area = exact_cross(from, to, path[at])
-    larger_covers(smaller, larger, exact_dot(from, path[at], path[at]), 1)
-    larger_covers(smaller, larger, exact_dot(to, path[at], path[at]), 1)
-    larger_covers(smaller, larger, area * area, exact_dot(from, to, to))
+    larger_covers(smaller, larger, exact_dot(from, path[at], path[at]), 1)  // Before the edge.
+    larger_covers(smaller, larger, exact_dot(to, path[at], path[at]), 1)    // Past it.
+    larger_covers(smaller, larger, area * area, exact_dot(from, to, to))    // Beside it.
   }
 }
 

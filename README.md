@@ -60,6 +60,7 @@ A trace returns an `Outlines`. Its regions are numbered from 0, in the reading o
 | `borders`, `shared_length(a, b)` | The number of cell sides between each pair of neighbors. |
 | `region_at(x, y)` | The region that a cell is in. |
 | `simplify(tolerance)` | The same map with fewer points. See Simplifying, below. |
+| `simplify_by_label(label => tolerance)` | The same, with a tolerance for each label. |
 
 A ring is a list of `Side { chain, is_reversed }`.
 
@@ -108,6 +109,43 @@ A chain keeps its ends and any corner of the grid, and gains no point. Each poin
 
 No point that's left could be dropped by itself, though another choice of points might be smaller. The same trace and tolerance always give the same answer. A tolerance of 0 drops nothing, and it takes about 0.71 to straighten a diagonal staircase. Distances are compared with the float's exact value, so 0.6, which is just under 3/5, doesn't allow a distance of exactly 3/5.
 
+### A tolerance for each label
+
+Land cover can be drawn coarsely, but buildings can't. `simplify_by_label` takes a function from a label to its tolerance, and no region's outline, holes included, moves farther than its label's. A label whose tolerance is 0 keeps its outlines exactly as traced.
+
+```stet
+import local/outlines { Grid }
+
+type Cover = field | wood | building
+
+fn main() {
+  grid = Grid<Cover>.from_rows([
+    [:wood, :wood, :wood, :field, :building, :building],
+    [:wood, :wood, :field, :field, :field, :building],
+    [:wood, :field, :field, :field, :field, :field],
+  ])
+
+  simplified = outlines.trace(grid).simplify_by_label(cover => match cover {
+    :building => 0.0
+    :field | :wood => 3.0
+  })
+
+  for polygon in simplified.polygons() {
+    points = polygon.outer.map(point => "{point.x},{point.y}").join(" ")
+    Console.print("{polygon.label.name}, area {polygon.area()}: {points}")
+  }
+}
+```
+```text
+wood, area 6: 0,0 3,0 1,3 0,3
+field, area 9: 3,0 4,0 4,1 5,1 5,2 6,2 6,3 1,3
+building, area 3: 4,0 6,0 6,2 5,2 5,1 4,1
+```
+
+Neighbors share one border, so **a border takes the smaller of its two regions' tolerances.** Here the field keeps every corner that it shares with the building. Otherwise the rules and the result are those of `simplify`, and the same tolerance for every label gives exactly what `simplify` does.
+
+It fails with a `ToleranceError` if any region's tolerance is negative, infinite or NaN, even if that region has no point to lose. If several are, the error is for the region with the lowest number. Your function is only asked about labels that are in the grid.
+
 ## Coordinates
 
 The point (x, y) is the top left corner of the cell in column x of row y, and y grows downward. A ring keeps its region on the right, so on a screen an outer ring runs clockwise and a hole's runs counterclockwise.
@@ -130,6 +168,11 @@ For `simplify`:
 - **The regions, with their labels, rings and parents, are the trace's,** and `roots()` and `children(id)` list what the parents say. Each chain has the same number, `left` and `right`.
 - **A chain keeps its ends and some of its other points, in order, and gains none. Each dropped point is within the tolerance of the edge that replaces it.** That's proved for the tolerance as a fraction. Turning the float into that fraction is only tested.
 
+For `simplify_by_label`:
+- **It fails exactly if some region's tolerance is negative, infinite or NaN,** with the error for the first such region.
+- **Each point that a region's outline drops is within its label's tolerance of the edge that replaces it.** That holds for the regions on both sides of each chain, and again for the tolerance as a fraction. The regions, each chain's `left` and `right`, its ends and the order of its points are kept, as with `simplify`.
+- **With the same tolerance for every label, the chains are those that `simplify` gives.**
+
 For `paint`, with any polygons:
 - If it succeeds, they're all inside the grid, no two cover one cell, and each cell has the label of the one that does, or else the background.
 - If it fails, its reason is true. It names the first polygon that's outside the grid, or if there's none, the first gap or overlap in reading order. So it never refuses good polygons.
@@ -141,7 +184,7 @@ The claims are in outlines.stet, src/corners.stet, src/grid.stet and src/simplif
 ### Where the proofs stop
 - **They cover calls that return.** It's only tested that a call doesn't panic or run forever.
 - **Some facts are checked on every call,** and the proofs rest on those checks, which would panic. The main ones are that each ring closes, that no side of a chain is left out of the rings, and that a contour has no slanted edge. `Contour.of(points)` returns none if it has one. That each cell has its region's label is checked too, but that check is proved never to fail if `==` is symmetric and transitive.
-- **They're for the labels and ranks that this project uses:** Int, F64, u8, the demo's variant, and a label whose `==` can be any relation at all. The round trip is for Int, F64 and that label, and simplifying for Int and u8. Your program's `stet release` proves the claims that it needs again for your own types, which can take about a minute the first time.
+- **They're for the labels and ranks that this project uses:** Int, F64, u8, the demo's variant, and a label whose `==` can be any relation at all. The round trip is for Int, F64 and that label, and simplifying for Int and u8. With Int, that covers any function from labels to tolerances, and the comparison of the two calls is for Int alone. Your program's `stet release` proves the claims that it needs again for your own types, which can take about a minute the first time.
 
 ## What's only tested
 - Where a contour begins, that it has a point at each turn and junction and nowhere else, and that it doesn't touch itself with `trace`.
@@ -152,17 +195,17 @@ The claims are in outlines.stet, src/corners.stet, src/grid.stet and src/simplif
 
 All but the last are compared with a slow model, as the proved rules are too, on every grid of 4 by 3 cells with two labels and of 3 by 3 with three, and on generated grids of up to 14 by 14. test/large.stet repaints grids of a million cells, and checks their areas, their total border and their trees. slow/dependent.sh releases a program that depends on the package. Run it after you change a proof, since `stet test` doesn't.
 
-For `simplify`, these are only tested:
+For `simplify` and `simplify_by_label`, these are only tested:
 - That the slanted edges make the same map: no two cross or touch except at their ends, the grid's corners stay, every region has some area, and each chain has its regions beside it.
-- That nothing needless stays, and that a tolerance of 0 drops nothing.
+- That nothing needless stays, by the smaller tolerance where a border has two, and that a tolerance of 0 drops nothing.
 - The polygons, their areas, and `paint()`.
 
-They're compared with a slow model of their own, on the same small and generated grids, and on islands in grids of up to 39 by 39. test/large_simplified.stet checks the distances, the areas, the order of the regions along each row and the painting on grids of a million cells or more.
+They're compared with a slow model of their own, on the same small and generated grids, and on islands in grids of up to 39 by 39. Tolerances that differ by label are tried on all of those but the small grids of two labels. test/large_simplified.stet checks the distances, the areas, the order of the regions along each row and the painting on grids of a million cells or more.
 
 ## Speed
 
 Time grows about in step with the number of cells and the amount of border. On one core, a map of 4096 by 4096 cells with some 1,600 regions is traced in 0.6 s and painted in 0.1 s. The worst case is a checkerboard, where every cell is a region. At that size it takes 18 s to trace, and 9 GB with all its polygons. A grid can have up to 2^32 runs of equal cells in its rows, which is the limit of the union-find that groups them.
 
-Simplifying a million cells of noise takes about a second at any tolerance, and a diagonal border across 4096 by 4096 takes 5 ms. Time grows about in step with the number of traced points. The worst case found is a tight spiral with a tolerance as large as the grid, which takes 1.5 s at 1024 by 1024, and 8 s at 2048 by 2048.
+Simplifying a million cells of noise takes about a second at any tolerance, and a diagonal border across 4096 by 4096 takes 5 ms. Time grows about in step with the number of traced points. The worst case found is a tight spiral with a tolerance as large as the grid, which takes 1.5 s at 1024 by 1024, and 8 s at 2048 by 2048. `simplify_by_label` takes as long on smooth borders, and up to half as long again on noise, where there are many regions. On noise, tolerances as extreme as 1e300 make it two or three times as slow as `simplify`.
 
 `paint` needs memory for each row that each vertical edge passes, even if it then fails. So 10,000 overlapping boxes that are 4096 high take 1.9 GB. Limit the length of the edges, and not just the grid's size, before you paint a stranger's polygons.

@@ -163,15 +163,14 @@ For a trace, with corners connected or not:
 - **A region's parent is the nearest region that cuts it off from the outside,** and it has none if nothing does. `roots()` and `children(id)` list just the regions that the parents say, in order.
 - **`shared_length` is the number of cell sides between two regions.** `borders` has the same totals, in order, and no pair twice.
 
-For `simplify`:
-- **It fails exactly if the tolerance is negative, infinite or NaN.**
-- **The regions, with their labels, rings and parents, are the trace's,** and `roots()` and `children(id)` list what the parents say. Each chain has the same number, `left` and `right`.
-- **A chain keeps its ends and some of its other points, in order, and gains none. Each dropped point is within the tolerance of the edge that replaces it.** That's proved for the tolerance as a fraction. Turning the float into that fraction is only tested.
+For `simplify` and `simplify_by_label`:
+- **`simplify` fails exactly if its tolerance is negative, infinite or NaN.** `simplify_by_label` fails exactly if some region's is, with the error for the first such region.
+- **A chain keeps its ends and some of its other points, in order, and gains none.**
+- **Each point that a chain drops is within the tolerance of the edge that replaces it.** With a tolerance for each label, it's within those of the regions on both sides.
+- **With the same tolerance for every label, both calls give the same chains.**
+- **`regions` is the same list as the trace's,** and `roots()` and `children(id)` list what its parents say. Each chain has the same number, `left` and `right`.
 
-For `simplify_by_label`:
-- **It fails exactly if some region's tolerance is negative, infinite or NaN,** with the error for the first such region.
-- **Each point that a region's outline drops is within its label's tolerance of the edge that replaces it.** That holds for the regions on both sides of each chain, and again for the tolerance as a fraction. The regions, each chain's `left` and `right`, its ends and the order of its points are kept, as with `simplify`.
-- **With the same tolerance for every label, the chains are those that `simplify` gives.**
+It's only tested that the simplified chains still make the same map, with no crossing and no lost region, and that the polygons follow those chains. Distances are compared with the tolerance as an exact fraction, and turning your float into that fraction is only tested too.
 
 For `paint`, with any polygons:
 - If it succeeds, they're all inside the grid, no two cover one cell, and each cell has the label of the one that does, or else the background.
@@ -184,7 +183,8 @@ The claims are in outlines.stet, src/corners.stet, src/grid.stet and src/simplif
 ### Where the proofs stop
 - **They cover calls that return.** It's only tested that a call doesn't panic or run forever.
 - **Some facts are checked on every call,** and the proofs rest on those checks, which would panic. The main ones are that each ring closes, that no side of a chain is left out of the rings, and that a contour has no slanted edge. `Contour.of(points)` returns none if it has one. That each cell has its region's label is checked too, but that check is proved never to fail if `==` is symmetric and transitive.
-- **They're for the labels and ranks that this project uses:** Int, F64, u8, the demo's variant, and a label whose `==` can be any relation at all. The round trip is for Int, F64 and that label, and simplifying for Int and u8. With Int, that covers any function from labels to tolerances, and the comparison of the two calls is for Int alone. Your program's `stet release` proves the claims that it needs again for your own types, which can take about a minute the first time.
+- **They're for the types of label and rank that this project uses.** Tracing and painting back are proved for Int, F64 and a label whose `==` can be any relation at all. Simplifying is proved for Int labels, with any tolerances. Other types run the same code.
+- **Your own release doesn't prove all these rules again for your types.** Your program's `stet release` only proves the claims that it needs, which can take about a minute the first time. To have a rule proved for your labels, claim it on a function of yours that calls the package.
 
 ## What's only tested
 - Where a contour begins, that it has a point at each turn and junction and nowhere else, and that it doesn't touch itself with `trace`.

@@ -112,6 +112,14 @@ test "a disc keeps few of its points, and its first is one of them" {
   expect around.area() + disc.area() == 48_400.0
 }
 
+test "a disc's chains keep fewer points at a larger tolerance" {
+  traced = traced_disc()
+  expect traced.chains.sum(chain => chain.points.size) == 474
+
+  (tolerance, most) = each((1.0, 68), (3.0, 29))
+  expect traced.simplify(tolerance).chains.sum(chain => chain.points.size) <= most
+}
+
 test "a tolerance that's negative, infinite or NaN is refused, even with no cells" {
   traced = trace(picture(each("01", "")))
   expect traced.simplify(-1.0) fails :negative

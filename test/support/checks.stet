@@ -12,7 +12,10 @@ pub fn check(name: Str, grid: Grid<u8>, traced: Outlines<u8>, tolerances: [F64],
   }
 
   taken = Clock.monotonic() - started
-  if taken > limit { panic("{name} at {tolerances} took {taken}") }
+  traced_count = traced.chains.sum(chain => chain.points.size)
+  count = simplified.chains.sum(chain => chain.points.size)
+  Console.print("{name} at {tolerances}: {count} of {traced_count} points in {taken.ms()} ms")
+  if taken > limit { panic("simplifying took too long") }
 
   areas = simplified.polygons().map(polygon => polygon.area())
   if areas.any(area => area <= 0.0) { panic("a region has no area") }
@@ -25,10 +28,6 @@ pub fn check(name: Str, grid: Grid<u8>, traced: Outlines<u8>, tolerances: [F64],
   }
 
   check_rows(simplified, grid.width, grid.height)
-
-  traced_count = traced.chains.sum(chain => chain.points.size)
-  count = simplified.chains.sum(chain => chain.points.size)
-  Console.print("{name} at {tolerances}: {count} of {traced_count} points in {taken.ms()} ms")
 }
 
 fn check_distances(traced: [Point], kept: [Point], tolerance: F64) {

@@ -1,0 +1,22 @@
+// Simplifies the slowest patterns known at about 4096 by 4096, checks the answers, and prints the
+// times. It takes about a minute, and needs the machine to itself.
+//
+//     stet build slow/squares.stet -o tmp/squares && tmp/squares
+
+import outlines { trace, trace_connecting_corners }
+
+import ../test/support/checks { check }
+import ../test/support/patterns { framed, grid_of, ragged, spiral, tiled }
+
+const time_limit = 10s
+
+fn main() {
+  strips = grid_of(4096, 4096, (x, y) => tiled(ragged, y, x))
+  check("strips", strips, trace(strips), [3.0; 3], time_limit)
+
+  frames = grid_of(4095, 4092, (x, y) => framed(x, y, 4092))
+  check("frames", frames, trace_connecting_corners(frames, label => label), [3.0; 2], time_limit)
+
+  coil = grid_of(4096, 4096, (x, y) => spiral(x - 2048, y - 2048))
+  check("spiral", coil, trace_connecting_corners(coil, label => label), [4096.0; 2], time_limit)
+}

@@ -1,10 +1,18 @@
 // A chain's points while some of them are being dropped.
 
 import ./geometry { Point }
+import ./hulls { is_hull_of }
 import ./tolerances { Tolerance }
+
+// An edge that replaces at least this many traced ones is measured by the hull of their points.
+// Measuring them all would take quadratic time whenever an edge grows a point at a time.
+const long_span = 128
 
 // The positions of the nearest points that are kept on each side of one.
 pub data Neighbors { before: Int, after: Int }
+
+// The convex hull of the points at first..=last.
+type Hull { first: Int, last: Int, corners: List<Point> }
 
 // A point is always named by its position in the traced chain.
 pub type Line {
@@ -12,6 +20,8 @@ pub type Line {
   pub readonly tolerance: read Tolerance,
   pub readonly kept_count: Int,
   links: List<Neighbors?>,  // It's none for a point that was dropped.
+  // A long edge's is at first / long_span, where no other long edge can begin.
+  hulls: List<Hull?>,
 }
   claim @points.size >= 2 and @links.size == @points.size
   claim every at in 0..@points.size - 1 {
@@ -19,12 +29,18 @@ pub type Line {
       link.before < at and @tolerance.spans(@points, at, link.after)
     }
   }
+  claim every saved in @hulls {
+    if saved is some(Hull { first, last, corners }) {
+      0 <= first <= last < @points.size and is_hull_of(corners, @points[first..last + 1])
+    }
+  }
 
 pub fn Line.new(points: [Point], tolerance: Tolerance) -> Line {
   require points.size >= 2
 
   links = List<Neighbors?>.filled_by(points.size, at => Neighbors { before: at - 1, after: at + 1 })
-  Line { points, tolerance, kept_count: points.size, links }
+  no_hulls = List<Hull?>.filled(points.size / long_span, none)
+  Line { points, tolerance, kept_count: points.size, links, hulls: no_hulls }
 }
 
 // Returns none for an end, or a point that was dropped.
@@ -44,19 +60,55 @@ pub fn Line.can_spare(self, at: Int) -> Bool {
   claim result == @is_spare(at)
 
   Neighbors { before, after } = @neighbors(at) else return false
-  @tolerance.allows_shortcut(@points[before..after + 1])
+  if after - before < long_span {
+    return @tolerance.allows_shortcut(@points[before..after + 1])
+  }
+
+  outermost = @outermost_of_both(before, at, after)
+  proof tolerances.hull_decides(@tolerance, @points, before, after, outermost)
+  @tolerance.allows_shortcut([@points[before]] + outermost + [@points[after]])
 }
 
 pub fn Line.drop(edit self, at: Int) {
   proved require @is_spare(at)
   claim @points == old @points and identical(@tolerance, old @tolerance)
 
-  Neighbors { before, after } = @links[at].take() else panic("the point is kept")
+  Neighbors { before, after } = @links[at] else panic("the point is kept")
+  if after - before >= long_span {
+    corners = hulls.corners_of(@outermost_of_both(before, at, after))
+    prove is_hull_of(corners, @points[before..after + 1])
+    @hulls[before / long_span] = Hull { first: before, last: after, corners }
+  }
+
+  @links[at] = none
   edit earlier = @links[before] else panic("a neighbor is kept")
   earlier.after = after
   edit later = @links[after] else panic("a neighbor is kept")
   later.before = before
   @kept_count -= 1
+}
+
+// Returns enough of the traced points of two adjoining edges to have the same hull as all of them.
+fn Line.outermost_of_both(self, first: Int, middle: Int, last: Int) -> List<Point> {
+  require 0 <= first < middle < last < @points.size
+  claim is_hull_of(result, @points[first..last + 1])
+
+  (earlier, later) = (@outermost(first, middle), @outermost(middle, last))
+  proof hulls.hulls_join(earlier, later, @points, first, middle, last)
+  earlier + later
+}
+
+fn Line.outermost(self, first: Int, last: Int) -> [Point] {
+  require 0 <= first < last < @points.size
+  claim is_hull_of(result, @points[first..last + 1])
+
+  if @hulls.get(first / long_span) is some(some(hull))
+      and hull.first == first
+      and hull.last == last {
+    hull.corners
+  } else {
+    @points[first..last + 1]
+  }
 }
 
 pub fn Line.kept(self) -> List<Point> {

@@ -1,8 +1,11 @@
 // Decides, with no rounding, whether a straight edge stays close enough to the points it replaces.
 
+part proofs/tolerances
+
 import big { Integer }
 
 import ./geometry { Point, twice_area }
+import ./hulls { HalfPlane, is_hull_of }
 
 pub type ToleranceError = negative | not_finite
 

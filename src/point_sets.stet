@@ -1,14 +1,15 @@
 // A set of a grid's points, which can be searched for one that's in a triangle.
 
-import bitset { BitSet }
-
+import ./bit_trees { BitTree }
 import ./geometry { Point }
 
 // It has a bit for each point, in reading order.
-pub type PointSet { columns: Int, bits: BitSet }
+pub type PointSet { columns: Int, bits: BitTree }
 
 // Makes an empty set, for a grid that's this many cells wide.
-pub fn PointSet.new(width: Size) -> PointSet { PointSet { columns: width + 1, bits: BitSet.new() } }
+pub fn PointSet.new(width: Size) -> PointSet {
+  PointSet { columns: width + 1, bits: BitTree.new() }
+}
 
 pub fn PointSet.add(edit self, point: Point) { @bits.add(point.y * @columns + point.x) }
 
@@ -18,20 +19,20 @@ pub fn PointSet.remove(edit self, point: Point) { @bits.remove(point.y * @column
 pub fn PointSet.find_in(self, corners: [Point; 3]) -> Point? {
   [a, b, c] = corners
   for y in min(a.y, min(b.y, c.y))..=max(a.y, max(b.y, c.y)) {
-    (first, last) = columns_in(corners, y)
-    var from = y * @columns + first
-    end = y * @columns + last + 1
-
-    // Counting first keeps the search from running on through the rest of the grid.
-    for _ in 0..@bits.count_in(from, end) {
-      found = @bits.first_from(from) else panic("it was counted")
-      point = Point { x: found - y * @columns, y }
+    var (first, last) = columns_in(corners, y)
+    while @first_in_row(y, first, last) is some(point) {
       if not corners.has(point) { return point }
-      from = found + 1
+      first = point.x + 1
     }
   }
 
   none
+}
+
+fn PointSet.first_in_row(self, y: Int, first: Int, last: Int) -> Point? {
+  start = y * @columns
+  found = try @bits.first_in(start + first, start + last + 1)
+  Point { x: found - start, y }
 }
 
 // Returns the first and last x of a triangle's points in one of its rows. If it passes between two

@@ -47,3 +47,22 @@ fn first_bit(levels: [List<u64>], from: Size, end: Size) -> Size? {
 
   if found < end { found } else { none }
 }
+
+// Returns the set's greatest number in from..end.
+pub fn BitTree.last_in(self, from: Size, end: Size) -> Size? { last_bit(@levels, from, end) }
+
+fn last_bit(levels: [List<u64>], from: Size, end: Size) -> Size? {
+  words = levels[0]
+  last = min(end, words.size * 64) - 1
+  if from > last { return none }
+
+  rest = words[last / 64] <<% (63 - last % 64)
+  found = if rest != 0 {
+    last - rest.leading_zeros()
+  } else {
+    at = try last_bit(levels[1..], from / 64, last / 64)
+    at * 64 + 63 - words[at].leading_zeros()
+  }
+
+  if found >= from { found } else { none }
+}

@@ -25,6 +25,7 @@ test "a range is searched as a plain list would be" (changes: List<Change>) {
     for end in edges + [1 << 56] {
       inside = numbers.filter(number => from <= number < end)
       expect tree.first_in(from, end) == inside.min()
+      expect tree.last_in(from, end) == inside.max()
     }
   }
 }

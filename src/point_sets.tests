@@ -1,3 +1,5 @@
+import random
+
 import ./geometry { twice_area }
 
 const points: List<Point> = List.filled_by(20, at => Point { x: at % 5, y: at / 5 })
@@ -30,4 +32,34 @@ test "a point that's removed isn't found" {
   expect set.find_in(corners) == point
   set.remove(point)
   expect set.find_in(corners) is none
+}
+
+test "a tall triangle that moves bit by bit finds the first point in it each time" (seed: u64) {
+  var rng = random.new(seed)
+  (width, height) = (4 + rng.below(100), 5 * short_rows)
+  var corners = [Point { x: 0, y: 0 }; 3]
+  for edit corner in corners {
+    corner = Point { x: rng.below(width + 1), y: rng.below(height) }
+  }
+
+  var set = PointSet(width)
+  var remaining = List
+    .filled_by([5, 40, 300][rng.below(3)], _ => {
+      Point { x: rng.below(width + 1), y: rng.below(height) }
+    })
+    .sorted_by(point => (point.y, point.x))
+  for point in remaining { set.add(point) }
+
+  for _ in 0..300 {
+    found = set.find_in(corners)
+    expect found == remaining.first_where(point => is_in(point, corners) and not corners.has(point))
+    if found is some(obstacle) {
+      set.remove(obstacle)
+      remaining.retain(point => point != obstacle)
+    } else {
+      edit corner = corners[rng.below(3)]
+      corner.x = (corner.x + rng.below(3) - 1).clamp(0, width)
+      corner.y = (corner.y + rng.below(21) - 10).clamp(0, height)
+    }
+  }
 }

@@ -3,6 +3,8 @@
 import outlines { Grid, Outlines, Point }
 import random
 
+import ../test/support/patterns { ragged, tiled }
+
 // Reads a picture that has one character for each cell, and spaces between its rows.
 pub fn picture(rows: Str) -> Grid<Char> {
   Grid<Char>.from_rows(rows.words().map(row => row.char_list())) catch e { panic("{e}") }
@@ -71,6 +73,17 @@ pub fn islands(seed: u64) -> Sample {
 
   ranks: List<Int> = [0, 1, 2]
   Sample { grid: grid_of(width, height, cells), ranks: if rng.below(2) > 0 { ranks } else { none } }
+}
+
+// One of its borders can only be straightened from one end.
+pub fn ragged_strip(length: Size, is_upright: Bool) -> Sample {
+  grid = if is_upright {
+    grid_of(5, length, List.filled_by(5 * length, at => tiled(ragged, at / 5, at % 5)))
+  } else {
+    grid_of(length, 5, List.filled_by(5 * length, at => tiled(ragged, at % length, at / length)))
+  }
+
+  Sample { grid, ranks: none }
 }
 
 fn grid_of(width: Size, height: Size, take cells: List<Int>) -> Grid<Int> {

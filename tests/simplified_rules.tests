@@ -28,6 +28,11 @@ test "the rules hold for generated islands in winding borders" (seed: u64) {
   for quarters in [4, 9, 20, 400] { check_rules(samples.islands(seed), quarters) }
 }
 
+test "the rules hold for a strip along which an edge grows a point at a time" {
+  set_time_limit(120s)
+  check_rules(samples.ragged_strip(180, each(false, true)), 12)
+}
+
 test "the rules hold for every small grid of three labels, each with its own tolerance" {
   set_time_limit(120s)
   samples.each_small(3, 3, 3, sample => check_rules_by_label(sample, [400, 0, 3]))

@@ -83,9 +83,17 @@ fn Tolerance.is_at_least(self, numerator: i128, denominator: i128) -> Bool {
   claim result == @covers(numerator, denominator)
 
   if numerator == 0 { return true }
+
+  // Most products fit in 128 bits, which saves allocating them.
+  if product(@denominator, numerator) is some(a) and product(@numerator, denominator) is some(b) {
+    return a <= b
+  }
+
   distance = Integer.from_i128(numerator).mul(@denominator)
   distance.compare(Integer.from_i128(denominator).mul(@numerator)) <= 0
 }
+
+fn product(a: Integer, b: i128) -> i128? { (try a.to_i128()).checked_mul(b) }
 
 // The dot product of the ways from origin to a and to b.
 fn dot(origin: Point, a: Point, b: Point) -> i128 {

@@ -23,8 +23,9 @@ type Gap { west: List<Point>, east: List<Point> }
 pub type PointSet {
   columns: Int,
   bits: BitTree,  // Each point's position in reading order.
-  searched: Set<Band> = Set(),
-  gaps: Map<Band, Gap> = Map(),  // Removing a point may leave one narrower than it could be.
+  // Each band that was searched, and its gap if that was measured. Removing a point may leave a gap
+  // narrower than it could be, but it's still empty.
+  gaps: Map<Band, Gap?> = Map(),
 }
 
 // Makes an empty set, for a grid that's this many cells wide.
@@ -89,7 +90,8 @@ fn PointSet.find_in_band(edit self, corners: [Point; 3], band: Band) -> Point? {
   if @is_blank(band) { return none }
 
   // Most bands are only searched once, and then their gaps aren't worth measuring.
-  if @searched.add(band) {
+  if not @gaps.has(band) {
+    @gaps[band] = none
     return @find_in_rows(corners, band.top, band.top + band.rows)
   }
 
@@ -98,7 +100,7 @@ fn PointSet.find_in_band(edit self, corners: [Point; 3], band: Band) -> Point? {
 
 // If the triangle has no point in this band, the band is left with a gap that holds the triangle.
 fn PointSet.find_or_save_gap(edit self, corners: [Point; 3], band: Band) -> Point? {
-  if @gaps.get(band) is some(gap) and gap.holds(corners) { return none }
+  if @gaps.get(band) is some(some(gap)) and gap.holds(corners) { return none }
 
   var west = List<Point>(), east = List<Point>()
   if band.rows == least_band_rows {
@@ -115,7 +117,7 @@ fn PointSet.find_or_save_gap(edit self, corners: [Point; 3], band: Band) -> Poin
       half = Band(corners, top, band.rows / 2)
       if @is_blank(half) { continue }
       if @find_or_save_gap(corners, half) is some(point) { return point }
-      gap = @gaps.get(half) else panic("it was just saved")
+      some(some(gap)) = @gaps.get(half) else panic("it was just saved")
       west.extend(gap.west)
       east.extend(gap.east)
     }
@@ -158,8 +160,9 @@ fn columns_in(corners: [Point; 3], y: Int) -> (Int, Int) {
       last = max(last, from.x)
     } else if min(from.y, to.y) < y < max(from.y, to.y) {
       (run, rise) = ((to.x - from.x) * (y - from.y).abs(), (to.y - from.y).abs())
-      first = min(first, from.x + run.ceil_div(rise))
-      last = max(last, from.x + run.floor_div(rise))
+      whole = run.floor_div(rise)
+      first = min(first, from.x + whole + Int(whole * rise < run))
+      last = max(last, from.x + whole)
     }
   }
 

@@ -21,7 +21,7 @@ type Candidate { span: Int, chain: ChainId, at: Size }
 type Thinning {
   lines: List<Line>,
   kept: PointSet,
-  straight: Set<(Point, Point)> = Set(),  // The ends of each chain that's a single edge.
+  straight: Set<(Point, Point)>,  // The ends of each chain that's a single edge.
   queue: Deque<Candidate> = Deque(),
   // The candidates whose triangles hold each point. They're tried again if it's dropped.
   blocked_by: Map<Point, List<Candidate>> = Map(),
@@ -36,11 +36,13 @@ pub fn thin(chains: [Chain], width: Size, tolerances: [read Tolerance]) -> List<
   var thinning = Thinning {
     lines: List.filled_by(chains.size, id => Line(chains[id].points, tolerances[id])),
     kept: PointSet(width),
+    straight: Set.of(chains.filter_map(chain => {
+      if chain.points.size == 2 { some(ends(chain.points)) } else { none }
+    })),
   }
 
   for id, chain in chains {
     for point in chain.points { thinning.kept.add(point) }
-    if chain.points.size == 2 { thinning.straight.add(ends(chain.points)) }
 
     // A chain along the edge of the grid only turns at the grid's corners, which have to stay.
     if chain.left is none { continue }

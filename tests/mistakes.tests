@@ -1,6 +1,6 @@
 // A caller's bugs panic, rather than getting an answer that looks right.
 
-import outlines { Grid, Polygon, trace, trace_connecting_corners }
+import outlines { Grid, Polygon, SimplifiedPolygon, trace, trace_connecting_corners }
 import sim
 import tasks { StopReport }
 
@@ -25,10 +25,11 @@ test "asking about a region that doesn't exist panics" {
 }
 
 test "an area that doesn't fit in an Int panics" {
-  sim.allow_panics(1)
+  sim.allow_panics(2)
   side = each(1 << 32, Int.max_value())
   square = Polygon { label: 0, outer: path([(0, 0), (side, 0), (side, side), (0, side)]) }
   expect_panic(() => square.area())
+  expect_panic(() => SimplifiedPolygon { label: 0, outer: square.outer[..3] }.area())
 }
 
 // Shades that are one step apart count as equal, so `==` isn't transitive.

@@ -2,11 +2,7 @@
 
 import outlines { Contour, PaintError, Point, Polygon, paint, trace }
 
-import ./samples { path, picture }
-
-fn box(left: Int, top: Int, right: Int, bottom: Int) -> Contour {
-  path([(left, top), (right, top), (right, bottom), (left, bottom)])
-}
+import ./samples { box, picture }
 
 test "the order of the polygons doesn't matter" {
   grid = picture("aaab a.ab aaa.")

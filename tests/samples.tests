@@ -1,6 +1,6 @@
 // Grids for the other tests to trace.
 
-import outlines { Grid, Outlines, Point }
+import outlines { Contour, Grid, Outlines, Point }
 import random
 
 import ../test/support/patterns { ragged, tiled }
@@ -11,6 +11,10 @@ pub fn picture(rows: Str) -> Grid<Char> {
 }
 
 pub fn path(points: [(Int, Int)]) -> List<Point> { points.map(((x, y)) => Point { x, y }) }
+
+pub fn box(left: Int, top: Int, right: Int, bottom: Int) -> Contour {
+  path([(left, top), (right, top), (right, bottom), (left, bottom)])
+}
 
 // A grid of small numbers and how to trace it. With no ranks, corners don't connect.
 pub data Sample { grid: Grid<Int>, ranks: List<Int>? }

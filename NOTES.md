@@ -14,6 +14,7 @@
 8. No point of a traced border is farther than my tolerance from the simplified one.
 9. No point of a region's traced outline is farther from its simplified outline than the tolerance that I gave its label.
 10. If I give every label the same tolerance, I get exactly what that one tolerance gives.
+11. A simplified polygon has the same area as an ordinary one with the same points, to the nearest float.
 
 ## Other rules
 - Labels only need `==`, which has to be symmetric and transitive. Ranks need `<`.
@@ -30,7 +31,7 @@
 - `paint` counts a cell as covered if it's inside an odd number of a polygon's contours, whichever way they run. It refuses a grid of more than 2^56 cells before anything else. Then it reports the first polygon that's outside the grid, and then the first gap or overlap in reading order.
 - The `area()` of a hand-made polygon is the shoelace formula's. If the polygon crosses itself or has a hole outside it, that isn't the number of cells that `paint` covers, and may be 0 or negative.
 - `paint` isn't meant for strangers' polygons. Its memory grows with the total length of their vertical edges, even if it then fails or the grid has no cells.
-- Asking about a region id that doesn't exist is the caller's bug, and panics. So does `area()` of a hand-made polygon whose area doesn't fit in an Int, or whose running total doesn't fit in 128 bits.
+- Asking about a region id that doesn't exist is the caller's bug, and panics. So does `area()` of a hand-made polygon whose area doesn't fit in an Int, or whose running total doesn't fit in 128 bits. A simplified polygon has the same limits, slanted or not, and it's the area rounded down that has to fit.
 
 ### Simplifying
 - A tolerance that's negative, infinite or NaN is refused, and nothing else fails. -0.0 counts as 0, which drops nothing.

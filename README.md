@@ -102,7 +102,7 @@ It fails with a `ToleranceError` if the tolerance is negative, infinite or NaN, 
 |-|-|
 | `regions`, `roots()`, `children(id)` | The trace's. So a region's `area` and `start` still describe its traced cells. |
 | `chains` | The trace's chains, with the same numbers and the same `left` and `right`, and the `points` that they kept. |
-| `polygon(id)`, `polygons()` | A region's `label`, `outer` contour and `holes`, whose edges may slant. Its `area()` is an exact F64, which may end in a half. |
+| `polygon(id)`, `polygons()` | A region's `label`, `outer` contour and `holes`, whose edges may slant. Its `area()` is an exact F64, which may end in a half. If you make one yourself, you get the nearest float to its area, which has to fit in an Int as a `Polygon`'s does. |
 | `paint()` | A grid of the traced size, in which each cell has the label of the polygon that holds its center. A center on an edge goes to the side of greater x. A small region may get no cell. It never fails. |
 
 A chain keeps its ends and any corner of the grid, and gains no point. Each point that it drops is within the tolerance of the edge that replaces it. However large the tolerance, a point stays if edges would cross or touch without it, a region would have no area, or a border would jump over an island. Junctions never go, so a noisy image keeps most of its points.

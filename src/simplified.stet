@@ -1,9 +1,10 @@
 // A trace whose chains have been thinned, and the polygons that they make.
 
 import ./chains { Chain }
-import ./geometry { Point, twice_area }
+import ./geometry { Point }
 import ./grid { Grid }
 import ./nesting
+import ./polygons { after }
 import ./regions { Region, RegionId }
 import ./rings { Ring }
 import ./thinning { SimplifiedChain }
@@ -90,16 +91,39 @@ fn contour(ring: Ring, chains: [SimplifiedChain]) -> List<Point> {
   points[first..] + points[..first]
 }
 
-// Returns the area inside the outer contour, less that of the holes. It's a whole number or ends in
-// a half, so a float holds it exactly for any grid that fits in memory.
+// Returns the area inside the outer contour, less that of the holes, as the nearest float. It's a
+// whole number or ends in a half, so that's exact for any grid that fits in memory.
 pub fn SimplifiedPolygon.area(self) -> F64 {
-  F64(Int(twice_enclosed(@outer) - @holes.sum(hole => twice_enclosed(hole)))) / 2.0
+  var area = enclosed_area(@outer)
+  for hole in @holes { area = area.minus(enclosed_area(hole)) }
+
+  // Like a Polygon's area, it has to fit in an Int.
+  F64(2 * i128(Int(area.wholes)) + Int(area.has_half)) / 2.0
 }
 
-fn twice_enclosed(points: [Point]) -> i128 {
-  var signed: i128 = 0
-  for at in 2..points.size { signed += twice_area(points[0], points[at - 1], points[at]) }
-  signed.abs()
+// The half is kept apart, since twice a hand-made contour's area may not fit in 128 bits.
+type Area { wholes: i128 = 0, has_half: Bool = false }
+
+fn Area.minus(self, other: Area) -> Area {
+  Area {
+    wholes: @wholes - other.wholes - Int(other.has_half and not @has_half),
+    has_half: @has_half != other.has_half,
+  }
+}
+
+// Each edge adds its height times the x of its middle. With no slanted edge, the running total is
+// the same as a Polygon's, so it has the same limits.
+fn enclosed_area(points: [Point]) -> Area {
+  var wholes: i128 = 0, halves: i128 = 0
+  for at, from in points {
+    to = after(points, at)
+    (twice_middle, height) = (i128(from.x) + to.x, i128(to.y) - from.y)
+    wholes += (twice_middle >> 1) * height
+    halves += (twice_middle & 1) * height
+  }
+
+  signed = Area { wholes: wholes + (halves >> 1), has_half: (halves & 1) == 1 }
+  if signed.wholes < 0 { Area {}.minus(signed) } else { signed }
 }
 
 // Paints a grid of the traced size. Each cell takes the label of the polygon that holds its center,

@@ -49,6 +49,24 @@ If your labels have an `==` of their own, it has to be symmetric and transitive.
 
 Each NaN is a region of its own, which is slow if there are many. If NaN marks missing data, use `F64?` labels with none in its place, or trace each float's `bits()`.
 
+To paint missing data as the background, wrap the missing label in `some`. A bare `background: none` means that there's no background, so it fails at the first gap.
+
+```stet
+import local/outlines { Grid }
+
+fn main() {
+  grid = Grid<Int?>.new(2, 2, [1, none, none, 2])
+  known = outlines.trace(grid).polygons().filter(polygon => polygon.label is not none)
+
+  missing: Int? = none
+  painted = outlines.paint(known, 2, 2, background: some(missing))
+  Console.print("lossless: {painted == grid}")
+}
+```
+```text
+lossless: true
+```
+
 A trace returns an `Outlines`. Its regions are numbered from 0, in the reading order of their first cells.
 
 | In an `Outlines` | What it is |

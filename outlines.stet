@@ -231,7 +231,8 @@ pub fn Outlines.simplify_by_label<L: Copy>(self, tolerance: pure fn(L) -> F64) -
 
 // Paints polygons into a new grid. A polygon covers the cells that are inside an odd number of its
 // contours, whichever way round they run. The order of the polygons doesn't matter, since it fails
-// if two cover one cell. It also fails if none covers a cell, unless you give a background.
+// if two cover one cell. It also fails if none covers a cell, unless you give a background. With
+// optional labels, none gives no background, and `some(missing)` gives the missing label.
 pub fn paint<L: Copy>(
   shapes: [Polygon<L>],
   width: Size,

@@ -1,6 +1,6 @@
 // Painting polygons that didn't come straight from a trace.
 
-import outlines { Contour, PaintError, Point, Polygon, paint, trace }
+import outlines { Contour, Grid, PaintError, Point, Polygon, paint, trace }
 
 import ./samples { box, picture }
 
@@ -17,6 +17,15 @@ test "a cell that nothing covers is an error, unless there's a background" {
     x: 0,
     y: 1,
   })
+}
+
+test "the missing label can be the background, though a bare none means that there isn't one" {
+  grid = Grid<Int?>.new(2, 2, [1, none, none, 2])
+  known = trace(grid).polygons().filter(polygon => polygon.label is not none)
+  missing: Int? = none
+  expect paint(known, 2, 2, background: some(missing)) == grid
+  expect paint(known, 2, 2) fails :gap(Point { x: 1, y: 0 })
+  expect paint(known, 2, 2, background: none) fails :gap(Point { x: 1, y: 0 })
 }
 
 test "two polygons can't cover one cell, even with one label" {

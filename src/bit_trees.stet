@@ -34,6 +34,8 @@ pub fn BitTree.remove(edit self, number: Size) {
 pub fn BitTree.first_in(self, from: Size, end: Size) -> Size? { first_bit(@levels, from, end) }
 
 fn first_bit(levels: [List<u64>], from: Size, end: Size) -> Size? {
+  decreases levels.size
+
   if from >= end { return none }
 
   words = levels[0]
@@ -52,6 +54,8 @@ fn first_bit(levels: [List<u64>], from: Size, end: Size) -> Size? {
 pub fn BitTree.last_in(self, from: Size, end: Size) -> Size? { last_bit(@levels, from, end) }
 
 fn last_bit(levels: [List<u64>], from: Size, end: Size) -> Size? {
+  decreases levels.size
+
   words = levels[0]
   last = min(end, words.size * 64) - 1
   if from > last { return none }

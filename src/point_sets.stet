@@ -100,10 +100,12 @@ fn PointSet.find_in_band(edit self, corners: [Point; 3], band: Band) -> Point? {
 
 // If the triangle has no point in this band, the band is left with a gap that holds the triangle.
 fn PointSet.find_or_save_gap(edit self, corners: [Point; 3], band: Band) -> Point? {
+  decreases band.rows
+
   if @gaps.get(band) is some(some(gap)) and gap.holds(corners) { return none }
 
   var west = List<Point>(), east = List<Point>()
-  if band.rows == least_band_rows {
+  if band.rows <= least_band_rows {
     for y in band.top..band.top + band.rows {
       (first, last) = columns_in(corners, y)
       if @last_in_row(y, 0, first - 1) is some(point) { west.push(point) }

@@ -43,6 +43,7 @@ fn first_bit(levels: [List<u64>], from: Size, end: Size) -> Size? {
   found = if rest != 0 {
     from + rest.trailing_zeros()
   } else {
+    // allow(deep-input): there are only ten levels.
     at = try first_bit(levels[1..], from / 64 + 1, end.ceil_div(64))
     at * 64 + words[at].trailing_zeros()
   }
@@ -64,6 +65,7 @@ fn last_bit(levels: [List<u64>], from: Size, end: Size) -> Size? {
   found = if rest != 0 {
     last - rest.leading_zeros()
   } else {
+    // allow(deep-input): there are only ten levels.
     at = try last_bit(levels[1..], from / 64, last / 64)
     at * 64 + 63 - words[at].leading_zeros()
   }

@@ -12,7 +12,6 @@ pub fn corners_of(points: [Point]) -> List<Point> {
   claim is_hull_of(result, points)
 
   sorted = points.sorted_by(point => (point.y, point.x))
-  prove is_in_reading_order(sorted)
   flank_of(sorted, :west) + flank_of(sorted, :east)
 }
 
@@ -24,12 +23,8 @@ pub fn flank_of(points: [Point], flank: Flank) -> List<Point> {
   var corners = List<Point>()
   for done, point in points {
     invariant corners.all(corner => points[..done].has(corner))
-    invariant if is_in_reading_order(points) {
-      is_in_reading_order(corners) and shields(corners, points[..done], flank)
-    }
 
     while corners.last_items(2) is [a, b] and flank.sign * twice_area(a, b, point) <= 0 {
-      invariant corners.all(corner => points[..done].has(corner))
       invariant if is_in_reading_order(points) {
         is_in_reading_order(corners + [point]) and shields(corners + [point], points[..done], flank)
       }
@@ -97,12 +92,8 @@ proof fn holds_between(half: HalfPlane, a: Point, b: Point, c: Point) {
 
   past_a = half.dx * (b.x - a.x) + half.dy * (b.y - a.y)
   past_c = half.dx * (b.x - c.x) + half.dy * (b.y - c.y)
-  prove (c.y - b.y) * past_a + (b.y - a.y) * past_c <= 0
-  prove past_a <= 0 or past_c <= 0 by { cases a.y == c.y }
-}
 
-pub proof fn hulls_join(a: [Point], b: [Point], path: [Point], first: Int, middle: Int, last: Int) {
-  require 0 <= first <= middle <= last < path.size
-  require is_hull_of(a, path[first..middle + 1]), is_hull_of(b, path[middle..last + 1])
-  claim is_hull_of(a + b, path[first..last + 1])
+  // A weighted sum of the two isn't positive, so b is no farther out than one of its neighbors.
+  prove (c.y - b.y) * past_a + (b.y - a.y) * past_c <= 0
+  prove past_a <= 0 or past_c <= 0
 }

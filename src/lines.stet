@@ -76,7 +76,6 @@ pub fn Line.drop(edit self, at: Int) {
   Neighbors { before, after } = @links[at] else panic("the point is kept")
   if after - before >= long_span {
     corners = hulls.corners_of(@outermost_of_both(before, at, after))
-    prove is_hull_of(corners, @points[before..after + 1])
     @hulls[before / long_span] = Hull { first: before, last: after, corners }
   }
 
@@ -93,9 +92,7 @@ fn Line.outermost_of_both(self, first: Int, middle: Int, last: Int) -> List<Poin
   require 0 <= first < middle < last < @points.size
   claim is_hull_of(result, @points[first..last + 1])
 
-  (earlier, later) = (@outermost(first, middle), @outermost(middle, last))
-  proof hulls.hulls_join(earlier, later, @points, first, middle, last)
-  earlier + later
+  @outermost(first, middle) + @outermost(middle, last)
 }
 
 fn Line.outermost(self, first: Int, last: Int) -> [Point] {

@@ -1,7 +1,7 @@
 # Notes
 
 ## Open questions about the spec
-- Which tolerance does a border get when the labels on its two sides have different ones? A region's outline is meant both to move no farther than its label's tolerance, and to lose the points that this tolerance makes needless. But neighbors share one border (rules 3 and 7), so it can't do both for both. It gets the smaller tolerance, which keeps rule 9. So beside a finer neighbor, a region keeps points that its own tolerance would drop.
+None.
 
 ## Rules that must always hold
 1. Painting the polygons back gives the grid that I traced, cell for cell.
@@ -15,6 +15,7 @@
 9. No point of a region's traced outline is farther from its simplified outline than the tolerance that I gave its label.
 10. If I give every label the same tolerance, I get exactly what that one tolerance gives.
 11. A simplified polygon has the same area as an ordinary one with the same points, to the nearest float.
+12. A pattern that repeats takes time about in step with its traced points to simplify, whatever my tolerances.
 
 ## Other rules
 - Labels only need `==`, which has to be symmetric and transitive. Ranks need `<`.
@@ -32,6 +33,7 @@
 - The `area()` of a hand-made polygon is the shoelace formula's. If the polygon crosses itself or has a hole outside it, that isn't the number of cells that `paint` covers, and may be 0 or negative.
 - `paint` isn't meant for strangers' polygons. Its memory grows with the total length of their vertical edges, even if it then fails or the grid has no cells.
 - Asking about a region id that doesn't exist is the caller's bug, and panics. So does `area()` of a hand-made polygon whose area doesn't fit in an Int, or whose running total doesn't fit in 128 bits. A simplified polygon has the same limits, slanted or not, and it's the area rounded down that has to fit.
+- A wrapper for another language may have to turn the package's errors into its own.
 
 ### Simplifying
 - A tolerance that's negative, infinite or NaN is refused, and nothing else fails. -0.0 counts as 0, which drops nothing.
@@ -40,6 +42,7 @@
 - A chain keeps some of its points, in order, and gains none. It keeps its ends and any corner of the grid, and the regions on both sides use it.
 - Each dropped point is at most the tolerance from the nearest point of the edge that replaces it. That's compared exactly with the float that was given, so 0.6, which as a float is just under 3/5, doesn't allow a distance of exactly 3/5.
 - Two edges meet only at a point that's an end of both, every region has some area, and each chain has its left and right regions beside it all the way along. Points stay wherever that needs them.
+- A small region may lose much of its area within its tolerance.
 - No point that's left could be dropped by itself within those rules. The answer needn't have the fewest points possible, but the same trace and tolerances always give the same one.
 - The result's `regions` are the trace's, so a region's `area` and `start` still describe its traced cells. Its polygon has the new area.
 - When the result is painted, a cell takes the label of the polygon that holds its center. A center on an edge goes to the side of greater x. A small region may get no cell.

@@ -218,12 +218,23 @@ For `simplify` and `simplify_by_label`, these are only tested:
 - That nothing needless stays, by the smaller tolerance where a border has two, and that a tolerance of 0 drops nothing.
 - The polygons, their areas, and `paint()`.
 
-They're compared with a slow model of their own, on the same small and generated grids, and on islands in grids of up to 39 by 39. Tolerances that differ by label are tried on all of those but the small grids of two labels. test/large_simplified.stet checks the distances, the areas, the order of the regions along each row and the painting on grids of a million cells or more.
+They're compared with a slow model of their own, on the same small and generated grids, and on islands in grids of up to 39 by 39. Tolerances that differ by label are tried on all of those but the small grids of two labels. test/large_simplified.stet checks the distances, the areas, the order of the regions along each row and the painting on grids of a million cells or more. The areas of hand-made simplified polygons are compared with those of ordinary ones, and with exact ones, on generated shapes of every size.
+
+The time that simplifying takes is only tested too. test/growth.stet checks that it grows in step with the length of drawn repeating patterns. test/strips.stet and slow/squares.stet time the slowest images found, and check their answers. Run slow/squares.stet after you change how chains are thinned, since `stet test` doesn't.
 
 ## Speed
 
 Time grows about in step with the number of cells and the amount of border. On one core, a map of 4096 by 4096 cells with some 1,600 regions is traced in 0.6 s and painted in 0.1 s. The worst case is a checkerboard, where every cell is a region. At that size it takes 18 s to trace, and 9 GB with all its polygons. A grid can have up to 2^32 runs of equal cells in its rows, which is the limit of the union-find that groups them.
 
-Simplifying a million cells of noise takes about a second at any tolerance, and a diagonal border across 4096 by 4096 takes 5 ms. Time grows about in step with the number of traced points. The worst case found is a tight spiral with a tolerance as large as the grid, which takes 1.5 s at 1024 by 1024, and 8 s at 2048 by 2048. `simplify_by_label` takes as long on smooth borders, and up to half as long again on noise, where there are many regions. On noise, tolerances as extreme as 1e300 make it two or three times as slow as `simplify`.
+Simplifying a million cells of noise takes about a second at any tolerance, and a diagonal border across 4096 by 4096 takes 2 ms. Whatever the tolerances, time grows about in step with the number of traced points, or with the length of the borders if they seldom turn. `simplify_by_label` takes as long on smooth borders, and up to half as long again on noise, where there are many regions. On noise, tolerances as extreme as 1e300 make it two or three times as slow as `simplify`.
+
+These are the slowest kinds of image found:
+
+| Image | Cells | Traced points | Tolerance | Time |
+|-|-|-|-|-|
+| A repeating border that only straightens a point at a time | 5 by 200,000 | 1 million | 3 | 0.3 s |
+| Many of those side by side | 4096 by 4096 | 14 million | 3 | 5 s |
+| A tight spiral | 1024 by 1024 | 0.6 million | 4096 | 0.3 s |
+| A tight spiral | 4096 by 4096 | 9.3 million | 4096 | 5 s |
 
 `paint` needs memory for each row that each vertical edge passes, even if it then fails. So 10,000 overlapping boxes that are 4096 high take 1.9 GB. Limit the length of the edges, and not just the grid's size, before you paint a stranger's polygons.

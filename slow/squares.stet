@@ -1,5 +1,5 @@
 // Simplifies the slowest patterns known at about 4096 by 4096, checks the answers, and prints the
-// times. It takes about a minute, and needs the machine to itself.
+// times. Its limit leaves little to spare, so it can't share the machine with the other scripts.
 //
 //     stet build slow/squares.stet -o tmp/squares && tmp/squares
 

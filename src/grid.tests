@@ -18,6 +18,13 @@ test "the cells have to fill the grid exactly" {
   expect Grid.new(1 << 32, 1 << 32, List<Int>()) fails :wrong_cell_count(_, _, 0)
 }
 
+test "each failure says what doesn't fit" {
+  expect Grid.new(2, 3, [1, 2, 3, 4, 5]) fails count
+    and "{count}" == "a grid of 2 by 3 can't be made of 5 cells"
+  expect Grid<Int>.from_rows([[1, 2], [3, 4], [5]]) fails ragged
+    and "{ragged}" == "row 2 isn't as long as row 0"
+}
+
 test "a grid may be empty" {
   expect Grid<Int>.from_rows([]) == Grid.new(0, 0, List<Int>())
   expect Grid<Int>.from_rows([[], []]) == Grid.new(0, 2, List<Int>())

@@ -1,8 +1,8 @@
 // Painting polygons that didn't come straight from a trace.
 
-import outlines { Contour, Grid, PaintError, Point, Polygon, paint, trace }
+import outlines { Contour, Grid, PaintError, Point, Polygon, SimplifiedPolygon, paint, trace }
 
-import ./samples { box, picture }
+import ./samples { box, path, picture }
 
 test "the order of the polygons doesn't matter" {
   grid = picture("aaab a.ab aaa.")
@@ -41,6 +41,26 @@ test "a polygon has to be inside the grid" {
     Polygon { label: 'b', outer: inside, holes: [stray] },
   )
   expect paint([Polygon { label: 'a', outer: inside }, bad], 2, 2) fails :outside(1)
+}
+
+test "a polygon that's outside the grid is reported before an earlier overlap" {
+  boxes = [box(0, 0, 1, 1), box(0, 0, 1, 1), box(1, 1, 3, 2)]
+  polygons = boxes.map(outer => Polygon { label: 1, outer })
+  expect paint(polygons, 2, 2) fails :outside(2)
+  expect paint(polygons[..2], 2, 2) fails :overlap(Point { x: 0, y: 0 })
+}
+
+test "a polygon that crosses itself paints both its loops, though their areas cancel" {
+  outer = path([(0, 0), (1, 0), (1, 2), (2, 2), (2, 1), (0, 1)])
+  crossed = Polygon { label: 1, outer }
+  expect crossed.area() == 0 and SimplifiedPolygon { label: 1, outer }.area() == 0.0
+  expect paint([crossed], 2, 2, background: 0).cells == [1, 0, 0, 1]
+}
+
+test "a hole that's outside its polygon is painted, though its area is taken away" {
+  stray = Polygon { label: 1, outer: box(0, 0, 1, 1), holes: [box(2, 0, 4, 1)] }
+  expect stray.area() == -1
+  expect paint([stray], 4, 1, background: 0).cells == [1, 0, 1, 1]
 }
 
 test "a size that can't be counted is refused" {
@@ -105,4 +125,6 @@ test "each failure says what's wrong and where" {
   expect "{PaintError.gap(cell)}" == "no polygon covers the cell at 1, 2"
   expect "{PaintError.overlap(cell)}" == "more than one polygon covers the cell at 1, 2"
   expect "{PaintError.outside(3)}" == "polygon 3 goes outside the grid"
+  expect paint(List<Polygon<Int>>(), 1 << 30, 1 << 30, background: 0) fails error
+    and "{error}" == "the grid has too many cells to count"
 }

@@ -10,6 +10,11 @@ pub fn picture(rows: Str) -> Grid<Char> {
   Grid<Char>.from_rows(rows.words().map(row => row.char_list())) catch e { panic("{e}") }
 }
 
+// Makes a square picture from the character in each column and row.
+pub fn drawn(side: Size, cell: fn(Int, Int) -> Char) -> Grid<Char> {
+  Grid.new(side, side, List.filled_by(side * side, at => cell(at % side, at / side)))
+}
+
 pub fn path(points: [(Int, Int)]) -> List<Point> { points.map(((x, y)) => Point { x, y }) }
 
 pub fn box(left: Int, top: Int, right: Int, bottom: Int) -> Contour {

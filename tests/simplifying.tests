@@ -2,7 +2,7 @@
 
 import outlines { Grid, Outlines, Point, Simplified, trace, trace_connecting_corners }
 
-import ./samples { path, picture }
+import ./samples { drawn, path, picture }
 
 fn changed(traced: Outlines<Char>, tolerance: F64) -> List<List<Point>> {
   changed_in(traced, traced.simplify(tolerance))
@@ -94,6 +94,25 @@ test "cells that connect by a corner become two triangles that meet there" {
   expect pair.outer.size == 6 and pair.outer.count(point => point == Point { x: 2, y: 2 }) == 2
 }
 
+test "a large square only loses a corner once the tolerance reaches its diagonal" {
+  traced = trace(drawn(300, (x, y) => if x < 299 and y < 299 { '1' } else { '0' }))
+  expect traced.simplify(211.0).polygon(0).outer == path([(0, 0), (299, 0), (299, 299), (0, 299)])
+
+  halved = traced.simplify(212.0).polygon(0)
+  expect halved.outer == path([(0, 0), (299, 0), (0, 299)])
+  expect halved.label == '1' and halved.area() == 44_700.5
+}
+
+test "a long staircase keeps every point at 0.7, and only its ends at 0.71" {
+  grid = drawn(300, (x, y) => if x > y { '1' } else { '0' })
+  (stairs, slope) = (trace(grid).simplify(0.7), trace(grid).simplify(0.71))
+  expect stairs.polygon(1).label == '1' and stairs.polygon(1).outer.size == 600
+  expect stairs.polygon(1).area() == 44_850.0
+  expect slope.polygon(1).outer == path([(1, 0), (300, 0), (300, 299)])
+  expect slope.polygon(1).area() == 44_700.5
+  expect stairs.paint() == grid and slope.paint() == grid
+}
+
 pub fn traced_disc() -> Outlines<Int> {
   cells = List.filled_by(220 * 220, at => {
     (x, y) = (F64(at % 220) - 109.5, F64(at / 220) - 109.5)
@@ -124,6 +143,13 @@ test "a tolerance that's negative, infinite or NaN is refused, even with no cell
   traced = trace(picture(each("01", "")))
   expect traced.simplify(-1.0) fails :negative
   expect traced.simplify(each(F64.infinity(), F64.nan())) fails :not_finite
+}
+
+test "each refusal says what's wrong with the tolerance" {
+  traced = trace(picture("01"))
+  expect traced.simplify(-1.0) fails below and "{below}" == "the tolerance is negative"
+  expect traced.simplify(-F64.infinity()) fails infinite
+    and "{infinite}" == "the tolerance isn't a finite number"
 }
 
 test "a grid with no cells has no regions, and is painted back as itself" {

@@ -2,7 +2,7 @@
 
 import outlines { Grid, Outlines, Point, Simplified, trace, trace_connecting_corners }
 
-import ./samples { path, picture }
+import ./samples { drawn, path, picture }
 import ./simplifying { changed_in, traced_disc }
 
 // The labels are digits, and each is a position in the list of tolerances.
@@ -60,6 +60,16 @@ test "a label whose tolerance is 0 keeps its holes, and its outline in another's
 test "a coarse border doesn't jump over an island that's kept exactly" {
   traced = trace(picture("111110 111110 111210 111110 000000"))
   expect changed_in(traced, simplify(traced, [100.0, 100.0, 0.0])).is_empty()
+}
+
+test "a large square keeps the corner that it can't lose without jumping over an island" {
+  grid = drawn(300, (x, y) => {
+    if (x, y) == (200, 200) { '2' } else if x < 299 and y < 299 { '1' } else { '0' }
+  })
+
+  simplified = simplify(trace(grid), [212.0, 212.0, 0.0])
+  expect simplified.polygon(0).outer == path([(0, 0), (299, 0), (299, 299), (0, 299)])
+  expect areas(simplified) == [599.0, 89_400.0, 1.0]
 }
 
 test "cells that connect by a corner become triangles or stay squares, by their label" {

@@ -6,7 +6,6 @@ import ./src/borders
 import ./src/chains
 import ./src/corners { Link }
 import ./src/crossings
-import ./src/enclosing
 import ./src/geometry
 import ./src/grid
 import ./src/lines
@@ -18,7 +17,8 @@ import ./src/rings
 import ./src/simplified
 import ./src/thinning
 import ./src/tolerances { Tolerance }
-import ./src/walls
+import ./src/proofs/enclosing
+import ./src/proofs/walls
 
 pub type Border = borders.Border
 pub type Chain = chains.Chain

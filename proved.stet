@@ -4,8 +4,8 @@
 import ./outlines { Grid, Outlines, Polygon, RegionId, Simplified }
 import ./src/crossings { covers }
 import ./src/painting { layers }
-import ./src/paths { id_at }
 import ./src/regions { is_same_label }
+import ./src/proofs/paths { id_at }
 
 // Painting a trace's polygons succeeds, and gives back the grid that was traced.
 pub fn trace_and_paint(labels: Grid<Int>) -> Grid<Int> {

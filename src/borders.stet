@@ -5,9 +5,9 @@ part proofs/borders
 import ./chains { Chain, are_borders_of }
 import ./geometry { Point }
 import ./grid { Grid }
-import ./paths { Step, id_at, is_straight, is_within, length_of, passes }
 import ./regions { RegionId }
-import ./tallies { tally, tally_adds, tally_of_box, tally_same }
+import ./proofs/paths { Step, id_at, is_straight, is_within, length_of, passes }
+import ./proofs/tallies { tally, tally_adds, tally_of_box, tally_same }
 
 // All the border between two regions, in cell sides. The first has the lower id.
 pub data Border { first: RegionId, second: RegionId, length: Size }

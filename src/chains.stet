@@ -5,10 +5,10 @@
 
 import ./geometry { Heading, Point }
 import ./grid { Grid }
-import ./paths {
+import ./regions { RegionId, region_at }
+import ./proofs/paths {
   Step, distance, is_junction, is_straight, is_within, length_of, passes, step_toward,
 }
-import ./regions { RegionId, region_at }
 
 // A position in the list of chains.
 pub type ChainId = Size

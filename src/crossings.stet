@@ -2,8 +2,8 @@
 // each crossing takes you into the polygon or out of it.
 
 import ./geometry { Point }
-import ./paths { is_within }
 import ./polygons { Contour, Polygon, after }
+import ./proofs/paths { is_within }
 
 // Sets crossings to the position of each cell that has an edge of the polygon along its left side,
 // in order. The right edge of one row counts as the left edge of the next, which is the same place

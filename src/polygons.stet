@@ -4,14 +4,14 @@ part proofs/areas, proofs/polygons
 
 import ./chains { Chain, are_borders_of }
 import ./crossings { covers, edges_left_of, is_inside, is_left_of }
-import ./enclosing { encloses_regions, has_rings_the_right_way }
 import ./geometry { Point }
 import ./grid { Grid }
-import ./paths { Step, id_at, is_within, passes }
 import ./regions { Region, RegionId }
 import ./rings { Ring, Side, has_closed_rings, is_closed, next_in, use_each_side_once }
-import ./tallies { tally, tally_adds, tally_of_box, tally_same }
-import ./winding { holes_passes, holes_winding, ring_passes, ring_winding }
+import ./proofs/enclosing { encloses_regions, has_rings_the_right_way }
+import ./proofs/paths { Step, id_at, is_within, passes }
+import ./proofs/tallies { tally, tally_adds, tally_of_box, tally_same }
+import ./proofs/winding { holes_passes, holes_winding, ring_passes, ring_winding }
 
 // A closed path along the lines between cells. Its last point joins its first.
 pub type Contour = List<Point> where is_rectilinear(it), "has a slanted edge"

@@ -7,8 +7,8 @@ import graph { UnionFind }
 import ./corners { Link }
 import ./geometry { Point }
 import ./grid { Grid }
-import ./paths { id_at }
 import ./rings { Hole, Ring, link_between_equals }
+import ./proofs/paths { id_at }
 
 // A position in the list of regions, which are in the reading order of their first cells.
 pub type RegionId = Size

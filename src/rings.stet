@@ -7,10 +7,10 @@ import ./corners { Link }
 import ./geometry { Heading, Point }
 import ./grid { Grid }
 import ./nesting { is_below_earlier }
-import ./paths { Step, id_at, passes, step_toward }
 import ./regions {
   Region, RegionId, are_in_reading_order, have_same_cells, is_first_cell, region_at,
 }
+import ./proofs/paths { Step, id_at, passes, step_toward }
 
 // One side of a chain. It follows the chain forward or backward, so as to keep its region on the
 // right.

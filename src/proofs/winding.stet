@@ -3,12 +3,12 @@
 // That number only changes where you cross the path, and so the steps that a region's rings take
 // decide which cells they enclose.
 
-import ./chains { Chain, are_borders_of }
-import ./geometry { Point }
-import ./grid { Grid }
+import ../chains { Chain, are_borders_of }
+import ../geometry { Point }
+import ../grid { Grid }
+import ../regions { Region, RegionId }
+import ../rings { Hole, Side, is_closed, use_each_side_once, uses }
 import ./paths { Step, id_at, is_within, passes }
-import ./regions { Region, RegionId }
-import ./rings { Hole, Side, is_closed, use_each_side_once, uses }
 
 // The lines to the left of the cell that go up, less those that go down.
 pub spec fn winding(path: [Point], x: Int, y: Int) -> Int {
@@ -26,7 +26,7 @@ pub spec fn is_unslanted(path: [Point]) -> Bool {
 }
 
 // The step up the left side of a cell, which has that cell on its right.
-internal spec fn up_left(x: Int, y: Int) -> Step { Step { x, y: y + 1, heading: :north } }
+pub spec fn up_left(x: Int, y: Int) -> Step { Step { x, y: y + 1, heading: :north } }
 
 pub proof fn changes_at_left(path: [Point], x: Int, y: Int) {
   require is_unslanted(path)
@@ -69,12 +69,12 @@ pub spec fn ring_winding(ring: [Side], chains: [Chain], x: Int, y: Int) -> Int {
   ring.sum(side => side_winding(side, chains, x, y))
 }
 
-internal spec fn ring_passes(ring: [Side], chains: [Chain], step: Step) -> Int {
+pub spec fn ring_passes(ring: [Side], chains: [Chain], step: Step) -> Int {
   ring.sum(side => side.passes(chains, step))
 }
 
 // The times that a ring takes a step, less the times that it takes it backward.
-internal spec fn ring_flow(ring: [Side], chains: [Chain], step: Step) -> Int {
+pub spec fn ring_flow(ring: [Side], chains: [Chain], step: Step) -> Int {
   ring_passes(ring, chains, step) - ring_passes(ring, chains, step.back())
 }
 
@@ -155,7 +155,7 @@ pub proof fn ring_starts_at_zero(
 }
 
 // The side that takes a step, if that's a crack.
-internal spec fn side_taking(chains: [Chain], step: Step) -> Side {
+pub spec fn side_taking(chains: [Chain], step: Step) -> Side {
   opaque
 
   if not (0 < chains.size <= Size.max_items()) { return Side { chain: 0, is_reversed: false } }
@@ -172,7 +172,7 @@ proof fn finds_a_taker(chains: [Chain], step: Step) {
   if chains.size > 0 { finds_a_taker(chains[..chains.size - 1], step) }
 }
 
-internal proof fn one_side_takes(chains: [Chain], ids: Grid<RegionId>, step: Step) {
+pub proof fn one_side_takes(chains: [Chain], ids: Grid<RegionId>, step: Step) {
   require are_borders_of(chains, ids)
 
   spec taker = side_taking(chains, step)
@@ -206,7 +206,7 @@ proof fn takes_add_up(chains: [Chain], step: Step, a: Int, b: Int) {
   if chains.size > 0 { takes_add_up(chains[..chains.size - 1], step, a, b) }
 }
 
-internal proof fn ring_passes_by_one_side(
+pub proof fn ring_passes_by_one_side(
   ring: [Side],
   chains: [Chain],
   ids: Grid<RegionId>,
@@ -222,7 +222,7 @@ internal proof fn ring_passes_by_one_side(
   }
 }
 
-internal spec fn holes_passes(holes: [Hole], chains: [Chain], step: Step) -> Int {
+pub spec fn holes_passes(holes: [Hole], chains: [Chain], step: Step) -> Int {
   holes.sum(hole => ring_passes(hole.ring, chains, step))
 }
 
@@ -258,7 +258,7 @@ proof fn holes_change_at_left(holes: [Hole], chains: [Chain], ids: Grid<RegionId
 }
 
 // Between them, a region's rings take each of its cracks once, and keep it on their right.
-internal proof fn rings_take_each_crack<L>(
+pub proof fn rings_take_each_crack<L>(
   regions: [Region<L>],
   id: Int,
   chains: [Chain],

@@ -1,13 +1,13 @@
 // Why each ring encloses whole regions, and runs clockwise unless it's a hole's. None of this is
 // built.
 
-import ./chains { Chain, are_borders_of }
-import ./corners { Link, links_only_equals }
-import ./geometry { Heading, Point }
-import ./grid { Grid }
+import ../chains { Chain, are_borders_of }
+import ../corners { Link, links_only_equals }
+import ../geometry { Heading, Point }
+import ../grid { Grid }
+import ../regions { Region, RegionId, is_finest_grouping, is_first_cell }
+import ../rings { Side, goes_round, is_above, link_between_equals, next_in, use_each_side_once }
 import ./paths { Step, id_at, is_junction }
-import ./regions { Region, RegionId, is_finest_grouping, is_first_cell }
-import ./rings { Side, goes_round, is_above, link_between_equals, next_in, use_each_side_once }
 import ./winding { ring_flow, ring_passes, ring_winding, up_left }
 
 // The ring goes round all of a region's cells or none. It goes round them this many times, which is
@@ -49,7 +49,7 @@ pub spec fn is_level(ring: [Side], chains: [Chain], ids: Grid<RegionId>) -> Bool
 }
 
 // A ring only takes its region's cracks.
-internal proof fn takes_own_cracks(
+pub proof fn takes_own_cracks(
   ring: [Side],
   id: Int,
   chains: [Chain],

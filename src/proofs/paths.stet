@@ -1,13 +1,13 @@
 // The words that claims use for paths along the lines between cells. None of this is built.
 
-import ./geometry { Heading, Point }
-import ./grid { Grid }
+import ../geometry { Heading, Point }
+import ../grid { Grid }
 
 // A move along one side of a cell, from the point (x, y).
-internal spec data Step { x: Int, y: Int, heading: Heading }
+pub spec data Step { x: Int, y: Int, heading: Heading }
 
 // The same side of a cell, going the other way.
-internal spec fn Step.back(self) -> Step {
+pub spec fn Step.back(self) -> Step {
   match @heading {
     :east => Step { x: @x + 1, y: @y, heading: :west }
     :south => Step { x: @x, y: @y + 1, heading: :north }
@@ -25,7 +25,7 @@ pub spec fn id_at(ids: Grid<Size>, x: Int, y: Int) -> Int {
   if 0 <= x < ids.width and 0 <= y < ids.height { ids.cells[y * ids.width + x] } else { -1 }
 }
 
-internal spec fn Step.right(self, ids: Grid<Size>) -> Int {
+pub spec fn Step.right(self, ids: Grid<Size>) -> Int {
   match @heading {
     :east => id_at(ids, @x, @y)
     :south => id_at(ids, @x - 1, @y)
@@ -34,7 +34,7 @@ internal spec fn Step.right(self, ids: Grid<Size>) -> Int {
   }
 }
 
-internal spec fn Step.left(self, ids: Grid<Size>) -> Int {
+pub spec fn Step.left(self, ids: Grid<Size>) -> Int {
   match @heading {
     :east => id_at(ids, @x, @y - 1)
     :south => id_at(ids, @x, @y)
@@ -43,7 +43,7 @@ internal spec fn Step.left(self, ids: Grid<Size>) -> Int {
   }
 }
 
-internal spec fn Step.is_crack(self, ids: Grid<Size>) -> Bool { @left(ids) != @right(ids) }
+pub spec fn Step.is_crack(self, ids: Grid<Size>) -> Bool { @left(ids) != @right(ids) }
 
 // Three or four cracks meet at this point.
 pub spec fn is_junction(ids: Grid<Size>, x: Int, y: Int) -> Bool {
@@ -53,7 +53,7 @@ pub spec fn is_junction(ids: Grid<Size>, x: Int, y: Int) -> Bool {
 }
 
 // The step is part of the straight line from one point to another.
-internal spec fn Step.is_between(self, from: Point, to: Point) -> Bool {
+pub spec fn Step.is_between(self, from: Point, to: Point) -> Bool {
   match @heading {
     :east => from.y == @y == to.y and from.x <= @x < to.x
     :south => from.x == @x == to.x and from.y <= @y < to.y
@@ -63,12 +63,12 @@ internal spec fn Step.is_between(self, from: Point, to: Point) -> Bool {
 }
 
 // The first step from one point toward another that's in the same row or column.
-internal spec fn step_toward(from: Point, to: Point) -> Step {
+pub spec fn step_toward(from: Point, to: Point) -> Step {
   Step { x: from.x, y: from.y, heading: from.heading_to(to) }
 }
 
 // The number of times that a path takes a step.
-internal spec fn passes(path: [Point], step: Step) -> Int {
+pub spec fn passes(path: [Point], step: Step) -> Int {
   claim result >= 0
 
   if path.size < 2 { return 0 }
@@ -98,25 +98,25 @@ pub spec fn is_within(path: [Point], width: Int, height: Int) -> Bool {
   path.all(point => 0 <= point.x <= width and 0 <= point.y <= height)
 }
 
-internal proof fn passes_its_lines(path: [Point], at: Int, step: Step) {
+pub proof fn passes_its_lines(path: [Point], at: Int, step: Step) {
   require 0 < at < path.size, step.is_between(path[at - 1], path[at])
   claim passes(path, step) > 0
 
   if at < path.size - 1 { passes_its_lines(path[..path.size - 1], at, step) }
 }
 
-internal proof fn passes_joined(a: [Point], b: [Point], step: Step) {
+pub proof fn passes_joined(a: [Point], b: [Point], step: Step) {
   require a.size > 0, b.size > 0
   claim passes(a + b, step)
     == passes(a, step) + Int(step.is_between(a[a.size - 1], b[0])) + passes(b, step)
 }
 
-internal proof fn passes_extended(a: [Point], b: [Point], step: Step) {
+pub proof fn passes_extended(a: [Point], b: [Point], step: Step) {
   require b.size > 0
   claim passes(a + b, step) == passes(a + [b[0]], step) + passes(b, step)
 }
 
-internal proof fn passes_reversed(path: [Point], step: Step) {
+pub proof fn passes_reversed(path: [Point], step: Step) {
   claim passes(path.reversed(), step) == passes(path, step.back())
 
   if path.size >= 2 {

@@ -1,14 +1,14 @@
 // What it means for one region to cut another off from the outside of the grid, and why the parents
 // that nesting finds are the nearest that do. None of this is built.
 
-import ./chains { Chain, are_borders_of }
-import ./corners { Link }
+import ../chains { Chain, are_borders_of }
+import ../corners { Link }
+import ../grid { Grid }
+import ../nesting { ceiling, is_on_hole, takes_parent_from_above }
+import ../regions { Region, RegionId, are_in_reading_order, links_stay_in_regions }
+import ../rings { Side, begins_on_top, goes_round, has_rings_of, top_of, use_each_side_once }
 import ./enclosing { encloses_regions, has_rings_the_right_way }
-import ./grid { Grid }
-import ./nesting { ceiling, is_on_hole, takes_parent_from_above }
 import ./paths { Step, id_at }
-import ./regions { Region, RegionId, are_in_reading_order, links_stay_in_regions }
-import ./rings { Side, begins_on_top, goes_round, has_rings_of, top_of, use_each_side_once }
 import ./winding { ring_winding }
 
 // The regions that cut one off are its parent, and those that cut off its parent. So the parent is

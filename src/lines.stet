@@ -1,5 +1,7 @@
 // A chain's points while some of them are being dropped.
 
+part proofs/lines
+
 import ./geometry { Point }
 import ./hulls { is_hull_of }
 import ./tolerances { Tolerance }
@@ -138,24 +140,6 @@ pub spec fn is_thinned(traced: [Point], kept: [Point], tolerance: Tolerance) -> 
   any positions: Positions {
     are_kept_at(positions.list, traced, kept, tolerance)
       and positions.list[kept.size - 1] == traced.size - 1
-  }
-}
-
-pub proof fn thinned_within_larger(
-  traced: [Point],
-  kept: [Point],
-  smaller: Tolerance,
-  larger: Tolerance,
-) {
-  require smaller.is_at_most(larger), is_thinned(traced, kept, smaller)
-  claim is_thinned(traced, kept, larger)
-
-  prove every first: Int {
-    every last: Int {
-      if smaller.spans(traced, first, last) { larger.spans(traced, first, last) }
-    }
-  } by {
-    tolerances.larger_spans(smaller, larger, traced, first, last)
   }
 }
 

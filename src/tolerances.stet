@@ -141,32 +141,3 @@ spec fn exact_dot(origin: Point, a: Point, b: Point) -> Int {
 spec fn exact_cross(origin: Point, a: Point, b: Point) -> Int {
   (a.x - origin.x) * (b.y - origin.y) - (a.y - origin.y) * (b.x - origin.x)
 }
-
-proof fn covers_greater(tolerance: Tolerance, a: Int, b: Int, denominator: Int) {
-  claim tolerance.covers(max(a, b), denominator)
-    == (tolerance.covers(a, denominator) and tolerance.covers(b, denominator))
-}
-
-pub proof fn larger_spans(
-  smaller: Tolerance,
-  larger: Tolerance,
-  path: [Point],
-  first: Int,
-  last: Int,
-) {
-  require smaller.is_at_most(larger), smaller.spans(path, first, last)
-  claim larger.spans(path, first, last)
-
-  (from, to) = (path[first], path[last])
-  prove every at in first + 1..last { larger.is_near(path[at], from, to) } by {
-    area = exact_cross(from, to, path[at])
-    larger_covers(smaller, larger, exact_dot(from, path[at], path[at]), 1)  // Before the edge.
-    larger_covers(smaller, larger, exact_dot(to, path[at], path[at]), 1)    // Past it.
-    larger_covers(smaller, larger, area * area, exact_dot(from, to, to))    // Beside it.
-  }
-}
-
-proof fn larger_covers(smaller: Tolerance, larger: Tolerance, numerator: Int, denominator: Int) {
-  require smaller.is_at_most(larger), denominator >= 0
-  claim if smaller.covers(numerator, denominator) { larger.covers(numerator, denominator) }
-}

@@ -33,7 +33,7 @@ proof fn only_above_has_top_in_hole<L>(
   }
 }
 
-pub proof fn count_in_holes(holes: [Hole], id: RegionId) {
+proof fn count_in_holes(holes: [Hole], id: RegionId) {
   claim holes.flat_map(hole => hole.regions).count_of(id)
     == holes.sum(hole => hole.regions.count_of(id))
 

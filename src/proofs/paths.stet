@@ -105,7 +105,7 @@ pub proof fn passes_its_lines(path: [Point], at: Int, step: Step) {
   if at < path.size - 1 { passes_its_lines(path[..path.size - 1], at, step) }
 }
 
-pub proof fn passes_joined(a: [Point], b: [Point], step: Step) {
+proof fn passes_joined(a: [Point], b: [Point], step: Step) {
   require a.size > 0, b.size > 0
   claim passes(a + b, step)
     == passes(a, step) + Int(step.is_between(a[a.size - 1], b[0])) + passes(b, step)
@@ -126,7 +126,7 @@ pub proof fn passes_reversed(path: [Point], step: Step) {
   }
 }
 
-pub proof fn length_joined(a: [Point], b: [Point]) {
+proof fn length_joined(a: [Point], b: [Point]) {
   require a.size > 0, b.size > 0
   claim length_of(a + b) == length_of(a) + distance(a[a.size - 1], b[0]) + length_of(b)
 }

@@ -1,8 +1,38 @@
-// Why it's enough to measure the corners of a hull. If a point is too far from an edge, a straight
-// line parts it from all the points that are near.
+// Why it's enough to measure the farthest point or the corners of a hull, and why a larger
+// tolerance allows whatever a smaller one does.
 
 part of tolerances
 
+proof fn covers_greater(tolerance: Tolerance, a: Int, b: Int, denominator: Int) {
+  claim tolerance.covers(max(a, b), denominator)
+    == (tolerance.covers(a, denominator) and tolerance.covers(b, denominator))
+}
+
+pub proof fn larger_spans(
+  smaller: Tolerance,
+  larger: Tolerance,
+  path: [Point],
+  first: Int,
+  last: Int,
+) {
+  require smaller.is_at_most(larger), smaller.spans(path, first, last)
+  claim larger.spans(path, first, last)
+
+  (from, to) = (path[first], path[last])
+  prove every at in first + 1..last { larger.is_near(path[at], from, to) } by {
+    area = exact_cross(from, to, path[at])
+    larger_covers(smaller, larger, exact_dot(from, path[at], path[at]), 1)  // Before the edge.
+    larger_covers(smaller, larger, exact_dot(to, path[at], path[at]), 1)    // Past it.
+    larger_covers(smaller, larger, area * area, exact_dot(from, to, to))    // Beside it.
+  }
+}
+
+proof fn larger_covers(smaller: Tolerance, larger: Tolerance, numerator: Int, denominator: Int) {
+  require smaller.is_at_most(larger), denominator >= 0
+  claim if smaller.covers(numerator, denominator) { larger.covers(numerator, denominator) }
+}
+
+// If a point is too far from an edge, a straight line parts it from all the points that are near.
 pub proof fn hull_decides(
   tolerance: Tolerance,
   path: [Point],

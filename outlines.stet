@@ -8,7 +8,6 @@ import ./src/corners { Link }
 import ./src/crossings
 import ./src/geometry
 import ./src/grid
-import ./src/lines
 import ./src/nesting
 import ./src/painting
 import ./src/polygons
@@ -169,7 +168,8 @@ pub fn Outlines.simplify<L: Copy>(self, tolerance: F64) -> Simplified<L> fails T
 
   exact = Tolerance(tolerance)
   of_chains = List<read Tolerance>.filled(@chains.size, exact)
-  simplified.of(@regions, @chains, @region_ids.width, @region_ids.height, of_chains)
+  thinned = thinning.thin(@chains, @region_ids.width, of_chains)
+  simplified.of(@regions, thinned, @region_ids.width, @region_ids.height)
 }
 
 // The same, with a tolerance for each label. A border between two regions takes the smaller of
@@ -201,32 +201,8 @@ pub fn Outlines.simplify_by_label<L: Copy>(self, tolerance: pure fn(L) -> F64) -
   }
 
   of_regions = @regions.map(region => Tolerance(tolerance(region.label)))
-  var of_chains = List<read Tolerance>()
-  for done, chain in @chains {
-    invariant of_chains.size == done and every id, smaller in of_chains {
-      every owner, own in of_regions {
-        if @chains[id].left == owner or @chains[id].right == owner { smaller.is_at_most(own) }
-      }
-    }
-
-    invariant every smaller in of_chains {
-      any own in of_regions { identical(smaller, own) }
-    }
-
-    right = of_regions[chain.right]
-    of_chains.push(if chain.left is some(left) { of_regions[left].min(right) } else { right })
-  }
-
-  map = simplified.of(@regions, @chains, @region_ids.width, @region_ids.height, of_chains)
-  prove every id, chain in @chains {
-    every own in of_regions {
-      if of_chains[id].is_at_most(own) { thinning.is_thinned_chain(chain, map.chains[id], own) }
-    }
-  } by {
-    lines.thinned_within_larger(chain.points, map.chains[id].points, of_chains[id], own)
-  }
-
-  map
+  thinned = thinning.thin_by_region(@chains, @region_ids.width, of_regions)
+  simplified.of(@regions, thinned, @region_ids.width, @region_ids.height)
 }
 
 // Paints polygons into a new grid. A polygon covers the cells that are inside an odd number of its

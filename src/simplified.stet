@@ -1,6 +1,5 @@
 // A trace whose chains have been thinned, and the polygons that they make.
 
-import ./chains { Chain }
 import ./geometry { Point }
 import ./grid { Grid }
 import ./nesting
@@ -8,7 +7,6 @@ import ./polygons { after }
 import ./regions { Region, RegionId }
 import ./rings { Ring }
 import ./thinning { SimplifiedChain }
-import ./tolerances { Tolerance }
 
 // The same map as a trace, with fewer points.
 pub type Simplified<L> {
@@ -25,19 +23,14 @@ pub data SimplifiedPolygon<L> { label: L, outer: List<Point>, holes: List<List<P
 
 pub fn of<L: Copy>(
   regions: [Region<L>],
-  chains: [Chain],
+  take thinned: List<SimplifiedChain>,
   width: Size,
   height: Size,
-  tolerances: [read Tolerance],  // One for each chain.
 ) -> Simplified<L> {
   from regions
-  proved require nesting.lists_children(regions) and tolerances.size == chains.size
-  claim identical(result.regions, regions) and result.chains.size == chains.size
-  claim every id, chain in chains {
-    thinning.is_thinned_chain(chain, result.chains[id], tolerances[id])
-  }
+  proved require nesting.lists_children(regions)
+  claim identical(result.regions, regions) and identical(result.chains, old thinned)
 
-  thinned = thinning.thin(chains, width, tolerances)
   Simplified { regions: copy regions, chains: thinned, width, height }
 }
 

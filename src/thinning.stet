@@ -75,6 +75,63 @@ pub fn thin(chains: [Chain], width: Size, tolerances: [read Tolerance]) -> List<
   })
 }
 
+// The same, with a tolerance for each region, which every chain of its outline stays within.
+pub fn thin_by_region(
+  chains: [Chain],
+  width: Size,
+  of_regions: [Tolerance],
+) -> List<SimplifiedChain> {
+  claim result.size == chains.size and every id, chain in chains {
+    every owner, own in of_regions {
+      if chain.left == owner or chain.right == owner { is_thinned_chain(chain, result[id], own) }
+    }
+  }
+
+  of_chains = smaller_of_sides(chains, of_regions)
+  thinned = thin(chains, width, of_chains)
+  prove every id, chain in chains {
+    every own in of_regions {
+      if of_chains[id].is_at_most(own) { is_thinned_chain(chain, thinned[id], own) }
+    }
+  } by {
+    lines.thinned_within_larger(chain.points, thinned[id].points, of_chains[id], own)
+  }
+
+  thinned
+}
+
+// Returns each chain's tolerance, which is the smaller of its two regions'.
+fn smaller_of_sides(chains: [Chain], of_regions: [Tolerance]) -> List<read Tolerance> {
+  from of_regions
+  claim result.size == chains.size and every id, smaller in result {
+    every owner, own in of_regions {
+      if chains[id].left == owner or chains[id].right == owner { smaller.is_at_most(own) }
+    }
+  }
+
+  claim every smaller in result {
+    any own in of_regions { identical(smaller, own) }
+  }
+
+  var of_chains = List<read Tolerance>()
+  for done, chain in chains {
+    invariant of_chains.size == done and every id, smaller in of_chains {
+      every owner, own in of_regions {
+        if chains[id].left == owner or chains[id].right == owner { smaller.is_at_most(own) }
+      }
+    }
+
+    invariant every smaller in of_chains {
+      any own in of_regions { identical(smaller, own) }
+    }
+
+    right = of_regions[chain.right]
+    of_chains.push(if chain.left is some(left) { of_regions[left].min(right) } else { right })
+  }
+
+  of_chains
+}
+
 fn Thinning.enqueue(edit self, chain: ChainId, at: Int) {
   neighbors = @lines[chain].neighbors(at) else return
   @queue.push_back(Candidate { span: neighbors.after - neighbors.before, chain, at })

@@ -5,6 +5,7 @@ part proofs/lines
 import ./geometry { Point }
 import ./hulls { is_hull_of }
 import ./tolerances { Tolerance }
+import ./triangles { Triangle }
 
 // An edge that replaces at least this many traced ones is measured by the hull of their points.
 // Measuring them all would take quadratic time whenever an edge grows a point at a time.
@@ -50,10 +51,10 @@ pub fn Line.neighbors(self, at: Int) -> Neighbors? {
   if 0 < at < @points.size - 1 { @links[at] } else { none }
 }
 
-// Returns a point that's kept, between its two neighbors.
-pub fn Line.corner(self, at: Int) -> [Point; 3] {
+// Returns the triangle that a kept point makes with its two neighbors.
+pub fn Line.triangle_at(self, at: Int) -> Triangle {
   Neighbors { before, after } = @links[at] else panic("the point is kept")
-  [@points[before], @points[at], @points[after]]
+  Triangle { corners: [@points[before], @points[at], @points[after]] }
 }
 
 // Returns true if the edge that would replace a point is close enough to it, and to those that were

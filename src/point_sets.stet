@@ -6,6 +6,7 @@
 import ./bit_trees { BitTree }
 import ./geometry { Point }
 import ./hulls
+import ./triangles { Columns, CornerRows, Triangle }
 
 const least_band_rows = 32
 
@@ -42,72 +43,70 @@ pub fn PointSet.add(edit self, point: Point) {
 pub fn PointSet.remove(edit self, point: Point) { @bits.remove(point.y * @columns + point.x) }
 
 // Returns the first point that's inside a triangle or on its sides, other than its three corners.
-pub fn PointSet.find_in(edit self, corners: [Point; 3]) -> Point? {
-  [a, b, c] = corners
-  (top, bottom) = (min(a.y, min(b.y, c.y)), max(a.y, max(b.y, c.y)))
-  if bottom - top < short_rows { return @find_in_rows(corners, top, bottom + 1) }
+pub fn PointSet.find_in(edit self, triangle: Triangle) -> Point? {
+  CornerRows { top, middle, bottom } = triangle.corner_rows()
+  if bottom - top < short_rows { return @find_in_rows(triangle, top, bottom + 1) }
 
-  middle = a.y + b.y + c.y - top - bottom
   var y = top
-  for band in bands_between(corners, top, middle) + bands_between(corners, middle, bottom) {
-    if @find_in_rows(corners, y, band.top) is some(point) { return point }
-    if @find_in_band(corners, band) is some(point) { return point }
+  for band in bands_between(triangle, top, middle) + bands_between(triangle, middle, bottom) {
+    if @find_in_rows(triangle, y, band.top) is some(point) { return point }
+    if @find_in_band(triangle, band) is some(point) { return point }
     y = band.top + band.rows
   }
 
-  @find_in_rows(corners, y, bottom + 1)
+  @find_in_rows(triangle, y, bottom + 1)
 }
 
 // Returns the fewest bands that fill the rows between two corners, but for a few at each end.
-fn bands_between(corners: [Point; 3], upper: Int, lower: Int) -> List<Band> {
+fn bands_between(triangle: Triangle, upper: Int, lower: Int) -> List<Band> {
   var bands = List<Band>(), top = (upper + 1).round_up(least_band_rows)
   while lower - top >= least_band_rows {
     rows = 1 << min(top.trailing_zeros(), (lower - top).bit_width() - 1)
-    bands.push(Band(corners, top, rows))
+    bands.push(Band(triangle, top, rows))
     top += rows
   }
 
   bands
 }
 
-fn Band.new(corners: [Point; 3], top: Int, rows: Int) -> Band {
-  Band { top, rows, column: columns_in(corners, top).0 }
+fn Band.new(triangle: Triangle, top: Int, rows: Int) -> Band {
+  Band { top, rows, column: triangle.columns_in(top).first }
 }
 
-fn PointSet.find_in_rows(self, corners: [Point; 3], top: Int, end: Int) -> Point? {
+fn PointSet.find_in_rows(self, triangle: Triangle, top: Int, end: Int) -> Point? {
   for y in top..end {
-    var (first, last) = columns_in(corners, y)
-    while @first_in_row(y, first, last) is some(point) {
-      if not corners.has(point) { return point }
-      first = point.x + 1
+    var columns = triangle.columns_in(y)
+    while @first_in_row(y, columns.first, columns.last) is some(point) {
+      if not triangle.corners.has(point) { return point }
+      columns.first = point.x + 1
     }
   }
 
   none
 }
 
-fn PointSet.find_in_band(edit self, corners: [Point; 3], band: Band) -> Point? {
+fn PointSet.find_in_band(edit self, triangle: Triangle, band: Band) -> Point? {
   if @is_blank(band) { return none }
 
   // Most bands are only searched once, and then their gaps aren't worth measuring.
   if not @gaps.has(band) {
     @gaps[band] = none
-    return @find_in_rows(corners, band.top, band.top + band.rows)
+    return @find_in_rows(triangle, band.top, band.top + band.rows)
   }
 
-  @find_or_save_gap(corners, band)
+  @find_or_save_gap(triangle, band)
 }
 
 // If the triangle has no point in this band, the band is left with a gap that holds the triangle.
-fn PointSet.find_or_save_gap(edit self, corners: [Point; 3], band: Band) -> Point? {
+fn PointSet.find_or_save_gap(edit self, triangle: Triangle, band: Band) -> Point? {
   decreases band.rows
 
-  if @gaps.get(band) is some(some(gap)) and gap.holds(corners) { return none }
+  if @gaps.get(band) is some(some(gap)) and gap.holds(triangle) { return none }
 
   var west = List<Point>(), east = List<Point>()
   if band.rows <= least_band_rows {
     for y in band.top..band.top + band.rows {
-      (first, last) = columns_in(corners, y)
+      Columns { first, last } = triangle.columns_in(y)
       if @last_in_row(y, 0, first - 1) is some(point) { west.push(point) }
       if @first_in_row(y, first, @columns - 1) is some(point) {
         if point.x <= last { return point }
@@ -116,9 +115,9 @@ fn PointSet.find_or_save_gap(edit self, corners: [Point; 3], band: Band) -> Poin
     }
   } else {
     for top in [band.top, band.top + band.rows / 2] {
-      half = Band(corners, top, band.rows / 2)
+      half = Band(triangle, top, band.rows / 2)
       if @is_blank(half) { continue }
-      if @find_or_save_gap(corners, half) is some(point) { return point }
+      if @find_or_save_gap(triangle, half) is some(point) { return point }
       some(some(gap)) = @gaps.get(half) else panic("it was just saved")
       west.extend(gap.west)
       east.extend(gap.east)
@@ -129,9 +128,9 @@ fn PointSet.find_or_save_gap(edit self, corners: [Point; 3], band: Band) -> Poin
   none
 }
 
-fn Gap.holds(self, corners: [Point; 3]) -> Bool {
-  @west.all(point => point.x < columns_in(corners, point.y).0)
-    and @east.all(point => point.x > columns_in(corners, point.y).1)
+fn Gap.holds(self, triangle: Triangle) -> Bool {
+  @west.all(point => point.x < triangle.columns_in(point.y).first)
+    and @east.all(point => point.x > triangle.columns_in(point.y).last)
 }
 
 // Returns true if there's no point anywhere in a band's rows.
@@ -149,24 +148,4 @@ fn PointSet.last_in_row(self, y: Int, first: Int, last: Int) -> Point? {
   start = y * @columns
   found = try @bits.last_in(start + first, start + last + 1)
   Point { x: found - start, y }
-}
-
-// Returns the first and last x of a triangle's points in one of its rows. If it passes between two
-// points, the first is one more than the last.
-fn columns_in(corners: [Point; 3], y: Int) -> (Int, Int) {
-  var first = Int.max_value(), last = 0
-  for at, from in corners {
-    to = corners[(at + 1) % 3]
-    if from.y == y {
-      first = min(first, from.x)
-      last = max(last, from.x)
-    } else if min(from.y, to.y) < y < max(from.y, to.y) {
-      (run, rise) = ((to.x - from.x) * (y - from.y).abs(), (to.y - from.y).abs())
-      whole = run.floor_div(rise)
-      first = min(first, from.x + whole + Int(whole * rise < run))
-      last = max(last, from.x + whole)
-    }
-  }
-
-  (first, last)
 }

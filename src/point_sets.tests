@@ -20,7 +20,7 @@ test "a point is found exactly if it's in the triangle and isn't a corner, even 
     for corner in corners { set.add(corner) }
     set.add(point)
     is_wanted = is_in(point, corners) and not corners.has(point)
-    expect set.find_in(corners) == if is_wanted { some(point) } else { none }
+    expect set.find_in(Triangle { corners }) == if is_wanted { some(point) } else { none }
   }
 }
 
@@ -29,9 +29,9 @@ test "a point that's removed isn't found" {
   corners = [Point { x: 0, y: 0 }, Point { x: 200, y: 0 }, Point { x: 200, y: 9 }]
   point = Point { x: 150, y: 3 }
   set.add(point)
-  expect set.find_in(corners) == point
+  expect set.find_in(Triangle { corners }) == point
   set.remove(point)
-  expect set.find_in(corners) is none
+  expect set.find_in(Triangle { corners }) is none
 }
 
 test "a tall triangle that moves bit by bit finds the first point in it each time" (seed: u64) {
@@ -51,7 +51,7 @@ test "a tall triangle that moves bit by bit finds the first point in it each tim
   for point in remaining { set.add(point) }
 
   for _ in 0..300 {
-    found = set.find_in(corners)
+    found = set.find_in(Triangle { corners })
     expect found == remaining.first_where(point => is_in(point, corners) and not corners.has(point))
     if found is some(obstacle) {
       set.remove(obstacle)

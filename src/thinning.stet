@@ -149,7 +149,7 @@ fn Thinning.try_to_drop(edit self, candidate: Candidate) {
   // If a neighbor has gone since, it's in the queue again with its new span.
   if neighbors.after - neighbors.before != span { return }
   if would_double_an_edge(line, @straight) or not line.can_spare(at) { return }
-  if @kept.find_in(line.corner(at)) is some(obstacle) {
+  if @kept.find_in(line.triangle_at(at)) is some(obstacle) {
     @blocked_by.get_or_insert(obstacle, []).push(candidate)
     return
   }

@@ -81,7 +81,7 @@ fn Border.time(self, repeats: Size) -> Duration {
   started = Clock.monotonic()
   for at in order {
     if not line.can_spare(at) { panic("a point is too far from its edge") }
-    if copies.find_in(line.corner(at)) is not none { panic("a copy is in the way") }
+    if copies.find_in(line.triangle_at(at)) is not none { panic("a copy is in the way") }
     line.drop(at)
   }
 

@@ -8,6 +8,7 @@
 import ./chains { Chain, ChainId }
 import ./geometry { Point }
 import ./lines { Line, is_thinned }
+import ./obstacles { Obstacles }
 import ./point_sets { PointSet }
 import ./regions { RegionId }
 import ./tolerances { Tolerance }
@@ -20,7 +21,7 @@ type Candidate { span: Int, chain: ChainId, at: Size }
 
 type Thinning {
   lines: List<Line>,
-  kept: PointSet,
+  kept: Obstacles,
   straight: Set<(Point, Point)>,  // The ends of each chain that's a single edge.
   queue: Deque<Candidate> = Deque(),
   // The candidates whose triangles hold each point. They're tried again if it's dropped.
@@ -35,15 +36,13 @@ pub fn thin(chains: [Chain], width: Size, tolerances: [read Tolerance]) -> List<
 
   var thinning = Thinning {
     lines: List.filled_by(chains.size, id => Line(chains[id].points, tolerances[id])),
-    kept: PointSet(width),
+    kept: Obstacles(points_of(chains, width)),
     straight: Set.of(chains.filter_map(chain => {
       if chain.points.size == 2 { some(ends(chain.points)) } else { none }
     })),
   }
 
   for id, chain in chains {
-    for point in chain.points { thinning.kept.add(point) }
-
     // A chain along the edge of the grid only turns at the grid's corners, which have to stay.
     if chain.left is none { continue }
     for at in 1..chain.points.size - 1 { thinning.enqueue(id, at) }
@@ -130,6 +129,15 @@ fn smaller_of_sides(chains: [Chain], of_regions: [Tolerance]) -> List<read Toler
   }
 
   of_chains
+}
+
+fn points_of(chains: [Chain], width: Size) -> PointSet {
+  var points = PointSet(width)
+  for chain in chains {
+    for point in chain.points { points.add(point) }
+  }
+
+  points
 }
 
 fn Thinning.enqueue(edit self, chain: ChainId, at: Int) {

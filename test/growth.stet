@@ -5,6 +5,7 @@ import outlines { Point }
 import random { Rng }
 
 import ../src/lines { Line }
+import ../src/obstacles { Obstacles }
 import ../src/point_sets { PointSet }
 import ../src/tolerances { Tolerance }
 import ./support/patterns { grid_of, ragged, tiled }
@@ -67,6 +68,7 @@ fn Border.points(self, repeats: Size, lane: Int) -> List<Point> {
 fn Border.time(self, repeats: Size) -> Duration {
   var copies = PointSet(@period.x.abs() * repeats + 30)
   for point in @points(repeats, -1) + @points(repeats, 1) { copies.add(point) }
+  var obstacles = Obstacles(copies)
 
   points = @points(repeats, 0)
   tolerance = Tolerance(5.0)
@@ -81,7 +83,7 @@ fn Border.time(self, repeats: Size) -> Duration {
   started = Clock.monotonic()
   for at in order {
     if not line.can_spare(at) { panic("a point is too far from its edge") }
-    if copies.find_in(line.triangle_at(at)) is not none { panic("a copy is in the way") }
+    if obstacles.find_in(line.triangle_at(at)) is not none { panic("a copy is in the way") }
     line.drop(at)
   }
 

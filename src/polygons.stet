@@ -58,11 +58,7 @@ fn contour(ring: Ring, chains: [Chain]) -> Contour {
 
     spec before = points
     spec path = side.path(chains)
-    for n in 0..chains[side.chain].points.size - 1 {
-      invariant points == before + path[..n]
-
-      points.push(side.point(chains, n))
-    }
+    add_side(edit points, side, chains[side.chain].points)
 
     prove side.joins(next_in(ring, done), chains)
     prove points + [next_in(ring, done).path(chains)[0]] == before + path
@@ -74,6 +70,26 @@ fn contour(ring: Ring, chains: [Chain]) -> Contour {
       rings.passes_its_path(side, chains, step)
     }
   }
+
+  from_top_left(points)
+}
+
+// Adds a chain's points in one side's order. It leaves out the last, where the next side begins.
+pub fn add_side(edit points: List<Point>, side: Side, chain_points: [Point]) {
+  spec path = if side.is_reversed { chain_points.reversed() } else { chain_points }
+  claim if path.size > 0 { points == old points + path[..path.size - 1] }
+
+  last = chain_points.size - 1
+  for n in 0..last {
+    invariant points == old points + path[..n]
+
+    points.push(chain_points[if side.is_reversed { last - n } else { n }])
+  }
+}
+
+// Returns a contour's points in the same order, beginning at the leftmost point of its top row.
+pub fn from_top_left(points: [Point]) -> List<Point> {
+  claim every step: Step { passes(closed(result), step) == passes(closed(points), step) }
 
   first = points.find_min_by(point => (point.y, point.x)) else panic("a ring isn't empty")
   prove every step: Step {

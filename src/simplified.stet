@@ -3,6 +3,7 @@
 import ./geometry { Point }
 import ./grid { Grid }
 import ./nesting
+import ./polygons
 import ./regions { Region, RegionId }
 import ./rings { Ring }
 import ./slanted_areas
@@ -74,15 +75,10 @@ pub fn Simplified.polygons<L: Copy>(self) -> List<SimplifiedPolygon<L>> {
 fn contour(ring: Ring, chains: [SimplifiedChain]) -> List<Point> {
   var points = List<Point>()
   for side in ring {
-    path = chains[side.chain].points
-    last = path.size - 1
-    for n in 0..last {
-      points.push(path[if side.is_reversed { last - n } else { n }])
-    }
+    polygons.add_side(edit points, side, chains[side.chain].points)
   }
 
-  first = points.find_min_by(point => (point.y, point.x)) else panic("a ring isn't empty")
-  points[first..] + points[..first]
+  polygons.from_top_left(points)
 }
 
 // Returns the area inside the outer contour, less that of the holes, as the nearest float. It's a

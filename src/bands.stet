@@ -33,6 +33,8 @@ pub fn between(triangle: Triangle, upper: Int, lower: Int) -> List<Band> {
 pub fn Band.end(self) -> Int { @top + @rows }
 
 pub fn Band.halves(self, triangle: Triangle) -> [Band; 2] {
+  claim every half in result { half.rows == @rows / 2 }
+
   rows = @rows / 2
   [Band(triangle, @top, rows), Band(triangle, @top + rows, rows)]
 }

@@ -76,6 +76,7 @@ fn Obstacles.pass_through(edit self, triangle: Triangle, band: Band) -> Passage 
   passage = if band.rows <= least_band_rows {
     @measure_rows(triangle, band)
   } else {
+    // allow(deep-input): each level halves the band's rows, so there are fewer than 64.
     @join_halves(triangle, band)
   }
 
@@ -98,6 +99,7 @@ fn Obstacles.measure_rows(self, triangle: Triangle, band: Band) -> Passage {
 }
 
 fn Obstacles.join_halves(edit self, triangle: Triangle, band: Band) -> Passage {
+  require band.rows > least_band_rows
   decreases (band.rows, 0)
 
   var west = List<Point>(), east = List<Point>()

@@ -6,7 +6,7 @@ import ./chains { Chain, are_borders_of }
 import ./geometry { Point }
 import ./grid { Grid }
 import ./regions { RegionId }
-import ./proofs/paths { Step, id_at, is_straight, is_within, length_of, passes }
+import ./proofs/paths { Step, id_at, is_unslanted_moving_path, is_within, length_of, passes }
 import ./proofs/tallies { tally, tally_adds, tally_of_box, tally_same }
 
 // All the border between two regions, in cell sides. The first has the lower id.

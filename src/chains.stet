@@ -7,7 +7,7 @@ import ./geometry { Heading, Point }
 import ./grid { Grid }
 import ./regions { RegionId, region_at }
 import ./proofs/paths {
-  Step, distance, is_junction, is_straight, is_within, length_of, passes, step_toward,
+  Step, distance, is_junction, is_unslanted_moving_path, is_within, length_of, passes, step_toward,
 }
 
 // A position in the list of chains.
@@ -134,7 +134,9 @@ fn Cracks.follow(edit self, start: Point, first: Heading, edit points: List<Poin
 
     invariant @ids == old @ids and @is_sound() and @has(next)
     invariant is_within(points, @ids.width, @ids.height)
-    invariant points.size > 0 and points[0] == start and (points.size == 1 or is_straight(points))
+    invariant points.size > 0
+      and points[0] == start
+      and (points.size == 1 or is_unslanted_moving_path(points))
     invariant corner == point
       or (corner.x == point.x or corner.y == point.y) and corner.heading_to(point) == heading
     invariant if points.size == 1 {
@@ -273,7 +275,7 @@ pub spec fn Chain.is_border_in(self, ids: Grid<RegionId>) -> Bool {
 
 // All along the path, these regions are on its two hands. It doesn't go through a junction.
 pub spec fn is_border(path: [Point], ids: Grid<RegionId>, left: Int, right: Int) -> Bool {
-  is_straight(path) and is_within(path, ids.width, ids.height) and every step: Step {
+  is_unslanted_moving_path(path) and is_within(path, ids.width, ids.height) and every step: Step {
     (last, back) = (path.size - 1, step.back())
     if passes(path, step) > 0 {
       step.left(ids) == left

@@ -46,7 +46,7 @@ pub fn link<L: Equal, Rank: Ordered>(
 // Returns the link at the top left corner of each cell, in reading order.
 pub fn ranked<L: Equal, Rank: Ordered>(grid: Grid<L>, rank: pure fn(L) -> Rank) -> List<Link> {
   claim links_only_equals(grid, result)
-  claim every at in 0..result.size { result[at] == link_at(grid, at, rank) }
+  claim every at in 0..result.size { result[at] == decided_link(grid, at, rank) }
 
   var links = List<Link>(), x: Size = 0
   cells = grid.cells
@@ -87,7 +87,12 @@ pub spec fn links_only_equals<L: Equal>(grid: Grid<L>, links: [Link]) -> Bool {
   }
 }
 
-spec fn link_at<L: Equal, Rank: Ordered>(grid: Grid<L>, at: Int, rank: pure fn(L) -> Rank) -> Link {
+// The link that the labels and their ranks call for at the top left corner of a cell.
+spec fn decided_link<L: Equal, Rank: Ordered>(
+  grid: Grid<L>,
+  at: Int,
+  rank: pure fn(L) -> Rank,
+) -> Link {
   if at < grid.width or at % grid.width == 0 { return :unlinked }
   cells = grid.cells
   link(cells[at - grid.width - 1], cells[at - grid.width], cells[at - 1], cells[at], rank)

@@ -14,11 +14,12 @@ import ./proofs/tallies { tally, tally_adds, tally_of_box, tally_same }
 import ./proofs/winding { holes_passes, holes_winding, ring_passes, ring_winding }
 
 // A closed path along the lines between cells. Its last point joins its first.
-pub type Contour = List<Point> where is_rectilinear(it), "has a slanted edge"
+pub type Contour = List<Point> where is_unslanted_contour(it), "has a slanted edge"
 
 pub data Polygon<L> { label: L, outer: Contour, holes: List<Contour> = [] }
 
-fn is_rectilinear(points: [Point]) -> Bool {
+// No edge slants, including the one from the last point back to the first.
+fn is_unslanted_contour(points: [Point]) -> Bool {
   every at, from in points { is_in_line(from, after(points, at)) }
 }
 

@@ -365,7 +365,7 @@ spec fn only_parts_at_link(back: Step, out: Step, ids: Grid<RegionId>, links: [L
   across: Link = if back.heading is :east | :west { :falling } else { :rising }
   out.heading != back.heading.turned_left()
     or ahead.left(ids) != back.left(ids)
-    or link_at(ids, links, back.x, back.y) == across
+    or stored_link(ids, links, back.x, back.y) == across
 }
 
 // Of two steps from one point, neither is across a link from the other.
@@ -383,14 +383,15 @@ internal spec fn is_above(link: Link, heading: Heading) -> Bool {
   heading is :north or heading == if link is :falling { Heading.east } else { Heading.west }
 }
 
-internal spec fn link_at(ids: Grid<RegionId>, links: [Link], x: Int, y: Int) -> Link {
+// The link that the list has for a point. There's none on the edge of the grid.
+internal spec fn stored_link(ids: Grid<RegionId>, links: [Link], x: Int, y: Int) -> Link {
   if not (0 < x < ids.width and 0 < y < ids.height) { return :unlinked }
   links.get(y * ids.width + x) else Link.unlinked
 }
 
 // The link at a point, if the two cells that it connects are in one region.
 internal spec fn link_between_equals(ids: Grid<RegionId>, links: [Link], x: Int, y: Int) -> Link {
-  match link_at(ids, links, x, y) {
+  match stored_link(ids, links, x, y) {
     :falling if id_at(ids, x - 1, y - 1) == id_at(ids, x, y) => :falling
     :rising if id_at(ids, x, y - 1) == id_at(ids, x - 1, y) => :rising
     else => :unlinked

@@ -22,7 +22,7 @@ type Candidate { span: Int, chain: ChainId, at: Size }
 type Thinning {
   lines: List<Line>,
   kept: Obstacles,
-  straight: Set<(Point, Point)>,  // The ends of each chain that's a single edge.
+  single_edges: Set<(Point, Point)>,  // The ends of each chain that's a single edge.
   queue: Deque<Candidate> = Deque(),
   // The candidates whose triangles hold each point. They're tried again if it's dropped.
   blocked_by: Map<Point, List<Candidate>> = Map(),
@@ -37,7 +37,7 @@ pub fn thin(chains: [Chain], width: Size, tolerances: [read Tolerance]) -> List<
   var thinning = Thinning {
     lines: List.filled_by(chains.size, id => Line(chains[id].points, tolerances[id])),
     kept: Obstacles(points_of(chains, width)),
-    straight: Set.of(chains.filter_map(chain => {
+    single_edges: Set.of(chains.filter_map(chain => {
       if chain.points.size == 2 { some(ends(chain.points)) } else { none }
     })),
   }
@@ -156,7 +156,7 @@ fn Thinning.try_to_drop(edit self, candidate: Candidate) {
 
   // If a neighbor has gone since, it's in the queue again with its new span.
   if neighbors.after - neighbors.before != span { return }
-  if would_double_an_edge(line, @straight) or not line.can_spare(at) { return }
+  if would_double_an_edge(line, @single_edges) or not line.can_spare(at) { return }
   if @kept.find_in(line.triangle_at(at)) is some(obstacle) {
     @blocked_by.get_or_insert(obstacle, []).push(candidate)
     return
@@ -165,7 +165,7 @@ fn Thinning.try_to_drop(edit self, candidate: Candidate) {
   point = line.points[at]
   line.drop(at)
   @kept.remove(point)
-  if line.kept_count == 2 { @straight.add(ends(line.points)) }
+  if line.kept_count == 2 { @single_edges.add(ends(line.points)) }
 
   @enqueue(chain, neighbors.before)
   @enqueue(chain, neighbors.after)
@@ -174,12 +174,12 @@ fn Thinning.try_to_drop(edit self, candidate: Candidate) {
 
 // Returns true if a line that lost one more point would run along another edge, leaving no area
 // between them. Only a chain's ends can have other edges, so that's when it has just one to lose.
-fn would_double_an_edge(line: Line, straight: Set<(Point, Point)>) -> Bool {
+fn would_double_an_edge(line: Line, single_edges: Set<(Point, Point)>) -> Bool {
   (first, last) = ends(line.points)
   if first == last {
     line.kept_count == 4
   } else {
-    line.kept_count == 3 and straight.has((first, last))
+    line.kept_count == 3 and single_edges.has((first, last))
   }
 }
 

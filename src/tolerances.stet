@@ -58,7 +58,8 @@ pub fn Tolerance.allows_shortcut(self, path: [Point]) -> Bool {
   // multiplied by the edge's length, which makes it a whole number.
   var past_ends: i128 = 0, across: i128 = 0
   for at in 1..path.size - 1 {
-    invariant (@covers(past_ends, 1) and @covers(across, exact_dot(from, to, to)))
+    invariant (@square_is_at_least(past_ends, 1)
+        and @square_is_at_least(across, exact_dot(from, to, to)))
       == every done in 1..at { @is_near(path[done], from, to) }
 
     point = path[at]
@@ -69,18 +70,19 @@ pub fn Tolerance.allows_shortcut(self, path: [Point]) -> Bool {
     } else {
       area = i128(twice_area(from, to, point))
       prove area == exact_cross(from, to, point)
-      prove @is_near(point, from, to) == @covers(area * area, exact_dot(from, to, to))
-      proof covers_greater(self, across, area * area, exact_dot(from, to, to))
+      prove @is_near(point, from, to) == @square_is_at_least(area * area, exact_dot(from, to, to))
+      proof greater_decides(self, across, area * area, exact_dot(from, to, to))
       across = max(across, area * area)
     }
   }
 
-  @is_at_least(past_ends, 1) and @is_at_least(across, dot(from, to, to))
+  @allows_squared_distance(past_ends, 1) and @allows_squared_distance(across, dot(from, to, to))
 }
 
-fn Tolerance.is_at_least(self, numerator: i128, denominator: i128) -> Bool {
+// Returns true if a distance whose square is this fraction is within the tolerance.
+fn Tolerance.allows_squared_distance(self, numerator: i128, denominator: i128) -> Bool {
   proved require denominator >= 0
-  claim result == @covers(numerator, denominator)
+  claim result == @square_is_at_least(numerator, denominator)
 
   if numerator == 0 { return true }
 
@@ -112,7 +114,7 @@ pub spec fn is_error_for(error: ToleranceError, cells: F64) -> Bool {
 }
 
 pub spec fn Tolerance.is_at_most(self, other: Tolerance) -> Bool {
-  other.covers(@numerator.value(), @denominator.value())
+  other.square_is_at_least(@numerator.value(), @denominator.value())
 }
 
 // Each point between two positions of a path is near the edge that joins those two.
@@ -123,14 +125,17 @@ pub spec fn Tolerance.spans(self, path: [Point], first: Int, last: Int) -> Bool 
 
 // The point is at most the tolerance from the nearest point of an edge.
 spec fn Tolerance.is_near(self, point: Point, from: Point, to: Point) -> Bool {
-  if exact_dot(from, to, point) <= 0 { return @covers(exact_dot(from, point, point), 1) }
-  if exact_dot(to, from, point) <= 0 { return @covers(exact_dot(to, point, point), 1) }
+  if exact_dot(from, to, point) <= 0 {
+    return @square_is_at_least(exact_dot(from, point, point), 1)
+  }
+
+  if exact_dot(to, from, point) <= 0 { return @square_is_at_least(exact_dot(to, point, point), 1) }
   area = exact_cross(from, to, point)
-  @covers(area * area, exact_dot(from, to, to))
+  @square_is_at_least(area * area, exact_dot(from, to, to))
 }
 
 // The tolerance's square is at least this fraction.
-spec fn Tolerance.covers(self, numerator: Int, denominator: Int) -> Bool {
+spec fn Tolerance.square_is_at_least(self, numerator: Int, denominator: Int) -> Bool {
   numerator * @denominator.value() <= denominator * @numerator.value()
 }
 

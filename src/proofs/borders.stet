@@ -88,7 +88,7 @@ spec fn passes_at(path: [Point], x: Int, y: Int) -> Int {
 }
 
 proof fn length_is_a_tally(path: [Point], width: Int, height: Int) {
-  require path.size < 2 or is_straight(path),
+  require path.size < 2 or is_unslanted_moving_path(path),
     is_within(path, width, height),
     width >= 0,
     height >= 0

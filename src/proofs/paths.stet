@@ -87,8 +87,13 @@ pub spec fn distance(from: Point, to: Point) -> Int {
   (to.x - from.x).abs() + (to.y - from.y).abs()
 }
 
-// The path has at least one line, and each is horizontal or vertical and has some length.
-pub spec fn is_straight(path: [Point]) -> Bool {
+// No line from one point to the next slants. A line may have no length, and there may be none.
+pub spec fn is_unslanted_path(path: [Point]) -> Bool {
+  every at in 1..path.size { path[at - 1].x == path[at].x or path[at - 1].y == path[at].y }
+}
+
+// The same, but there's at least one line, and each moves to a different point.
+pub spec fn is_unslanted_moving_path(path: [Point]) -> Bool {
   path.size >= 2 and every at in 1..path.size {
     (path[at - 1].x == path[at].x) != (path[at - 1].y == path[at].y)
   }

@@ -11,7 +11,7 @@ pub spec fn is_drawn_from<L>(polygon: Polygon<L>, region: Region<L>, chains: [Ch
 
 // The contour takes the same steps as the ring.
 spec fn follows(points: [Point], ring: [Side], chains: [Chain]) -> Bool {
-  winding.is_unslanted(closed(points))
+  paths.is_unslanted_path(closed(points))
     and points.all(point => is_on_a_chain(point, chains))
     and every step: Step {
       passes(closed(points), step) == ring_passes(ring, chains, step)

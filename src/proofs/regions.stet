@@ -95,7 +95,7 @@ proof fn connected_cells_are_equal<L: Equal>(
 pub spec fn links_stay_in_regions(ids: Grid<RegionId>, links: [Link]) -> Bool {
   every x in 0..ids.width {
     every y in 0..ids.height {
-      rings.link_at(ids, links, x, y) == link_between_equals(ids, links, x, y)
+      rings.stored_link(ids, links, x, y) == link_between_equals(ids, links, x, y)
     }
   }
 }

@@ -3,9 +3,10 @@
 
 part of tolerances
 
-proof fn covers_greater(tolerance: Tolerance, a: Int, b: Int, denominator: Int) {
-  claim tolerance.covers(max(a, b), denominator)
-    == (tolerance.covers(a, denominator) and tolerance.covers(b, denominator))
+proof fn greater_decides(tolerance: Tolerance, a: Int, b: Int, denominator: Int) {
+  claim tolerance.square_is_at_least(max(a, b), denominator)
+    == (tolerance.square_is_at_least(a, denominator)
+      and tolerance.square_is_at_least(b, denominator))
 }
 
 pub proof fn larger_spans(
@@ -21,15 +22,17 @@ pub proof fn larger_spans(
   (from, to) = (path[first], path[last])
   prove every at in first + 1..last { larger.is_near(path[at], from, to) } by {
     area = exact_cross(from, to, path[at])
-    larger_covers(smaller, larger, exact_dot(from, path[at], path[at]), 1)  // Before the edge.
-    larger_covers(smaller, larger, exact_dot(to, path[at], path[at]), 1)    // Past it.
-    larger_covers(smaller, larger, area * area, exact_dot(from, to, to))    // Beside it.
+    larger_allows(smaller, larger, exact_dot(from, path[at], path[at]), 1)  // Before the edge.
+    larger_allows(smaller, larger, exact_dot(to, path[at], path[at]), 1)    // Past it.
+    larger_allows(smaller, larger, area * area, exact_dot(from, to, to))    // Beside it.
   }
 }
 
-proof fn larger_covers(smaller: Tolerance, larger: Tolerance, numerator: Int, denominator: Int) {
+proof fn larger_allows(smaller: Tolerance, larger: Tolerance, numerator: Int, denominator: Int) {
   require smaller.is_at_most(larger), denominator >= 0
-  claim if smaller.covers(numerator, denominator) { larger.covers(numerator, denominator) }
+  claim if smaller.square_is_at_least(numerator, denominator) {
+    larger.square_is_at_least(numerator, denominator)
+  }
 }
 
 // If a point is too far from an edge, a straight line parts it from all the points that are near.
@@ -110,7 +113,7 @@ proof fn near_is_short_of_far(
 
 proof fn short_before(tolerance: Tolerance, near: Point, far: Point, from: Point, to: Point) {
   require tolerance.is_near(near, from, to), exact_dot(from, to, far) <= 0
-  require not tolerance.covers(exact_dot(from, far, far), 1)
+  require not tolerance.square_is_at_least(exact_dot(from, far, far), 1)
   claim exact_dot(from, far, near) < exact_dot(from, far, far)
 
   (x, y) = (far.x - from.x, far.y - from.y)
@@ -125,7 +128,7 @@ proof fn short_before(tolerance: Tolerance, near: Point, far: Point, from: Point
     dot_along_edge(from, to, far, far)
     dot_along_edge(from, to, far, near)
     prove scale == exact_dot(from, to, near) + exact_dot(to, from, near)
-    covers_scaled(tolerance, exact_dot(from, far, far), scale)
+    scaling_changes_nothing(tolerance, exact_dot(from, far, far), scale)
   }
 }
 
@@ -144,14 +147,15 @@ proof fn short_beside(tolerance: Tolerance, near: Point, far: Point, from: Point
 }
 
 proof fn near_end_is_near_line(tolerance: Tolerance, point: Point, from: Point, to: Point) {
-  require exact_dot(from, to, to) > 0, tolerance.covers(exact_dot(from, point, point), 1)
-  claim tolerance.covers(
+  require exact_dot(from, to, to) > 0,
+    tolerance.square_is_at_least(exact_dot(from, point, point), 1)
+  claim tolerance.square_is_at_least(
     exact_cross(from, to, point) * exact_cross(from, to, point),
     exact_dot(from, to, to),
   )
 
   dot_along_edge(from, to, point, point)
-  covers_scaled(tolerance, exact_dot(from, point, point), exact_dot(from, to, to))
+  scaling_changes_nothing(tolerance, exact_dot(from, point, point), exact_dot(from, to, to))
 }
 
 proof fn dot_along_edge(from: Point, to: Point, a: Point, b: Point) {
@@ -165,7 +169,8 @@ proof fn shorter_falls_short(x: Int, y: Int, far_x: Int, far_y: Int) {
   claim x * far_x + y * far_y < far_x * far_x + far_y * far_y
 }
 
-proof fn covers_scaled(tolerance: Tolerance, square: Int, scale: Int) {
+proof fn scaling_changes_nothing(tolerance: Tolerance, square: Int, scale: Int) {
   require scale > 0
-  claim tolerance.covers(scale * square, scale) == tolerance.covers(square, 1)
+  claim tolerance.square_is_at_least(scale * square, scale)
+    == tolerance.square_is_at_least(square, 1)
 }

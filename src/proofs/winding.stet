@@ -8,7 +8,7 @@ import ../geometry { Point }
 import ../grid { Grid }
 import ../regions { Region, RegionId }
 import ../rings { Hole, Side, is_closed, use_each_side_once, uses }
-import ./paths { Step, id_at, is_within, passes }
+import ./paths { Step, id_at, is_unslanted_path, is_within, passes }
 
 // The lines to the left of the cell that go up, less those that go down.
 pub spec fn winding(path: [Point], x: Int, y: Int) -> Int {
@@ -21,15 +21,11 @@ pub spec fn line_winding(from: Point, to: Point, x: Int, y: Int) -> Int {
   if from.x <= x { Int(to.y <= y) - Int(from.y <= y) } else { 0 }
 }
 
-pub spec fn is_unslanted(path: [Point]) -> Bool {
-  every at in 1..path.size { path[at - 1].x == path[at].x or path[at - 1].y == path[at].y }
-}
-
 // The step up the left side of a cell, which has that cell on its right.
 pub spec fn up_left(x: Int, y: Int) -> Step { Step { x, y: y + 1, heading: :north } }
 
 pub proof fn changes_at_left(path: [Point], x: Int, y: Int) {
-  require is_unslanted(path)
+  require is_unslanted_path(path)
   claim winding(path, x, y) - winding(path, x - 1, y)
     == passes(path, up_left(x, y)) - passes(path, up_left(x, y).back())
 
@@ -38,7 +34,7 @@ pub proof fn changes_at_left(path: [Point], x: Int, y: Int) {
 
 // The two ends of a closed path cancel out.
 proof fn changes_at_top(path: [Point], x: Int, y: Int) {
-  require is_unslanted(path), path.size > 0
+  require is_unslanted_path(path), path.size > 0
 
   spec top = Step { x, y, heading: :east }
   spec first = path[0]

@@ -9,6 +9,7 @@ import ../src/obstacles { Obstacles }
 import ../src/point_sets { PointSet }
 import ../src/tolerances { Tolerance }
 import ./support/patterns { grid_of, ragged, tiled }
+import ./support/tracing
 
 const few_repeats = 64
 const many_repeats = 2048
@@ -19,8 +20,8 @@ const allowed_ratio = 6
 fn main() -> u8 {
   var rng = random.new(1), failures = 0
   for _ in 0..40 {
-    border = Border.drawn(edit rng)
-    failures += Int(not is_in_step("{border}", repeats => border.time(repeats)))
+    path = RepeatingPath.drawn(edit rng)
+    failures += Int(not is_in_step("{path}", repeats => path.time(repeats)))
   }
 
   for _ in 0..100 {
@@ -44,19 +45,19 @@ fn is_in_step<E>(name: Str, time: fn(Size) -> Duration fails E) -> Bool fails E 
 }
 
 // Few tiles happen to make an edge grow a point at a time, and nobody can tell which. So this does
-// it on purpose, with any repeating border, which runs any way between two copies of itself.
-data Border { period: Point, wobbles: List<Point>, growth: Growth }
+// it on purpose, with any repeating path, which runs any way between two copies of itself.
+data RepeatingPath { period: Point, wobbles: List<Point>, growth: Growth }
 
 type Growth = forward | backward | both_ways
 
-fn Border.drawn(edit rng: Rng) -> Border {
+fn RepeatingPath.drawn(edit rng: Rng) -> RepeatingPath {
   (x, y) = [(1, 0), (3, 0), (0, 1), (0, 3), (1, 1), (-2, 2), (3, 1), (-1, 3), (2, 3)][rng.below(9)]
   wobbles = List.filled_by(1 + rng.below(4), _ => Point { x: rng.below(3), y: rng.below(3) })
-  Border { period: Point { x, y }, wobbles, growth: Growth.all[rng.below(3)] }
+  RepeatingPath { period: Point { x, y }, wobbles, growth: Growth.all[rng.below(3)] }
 }
 
-// The copies are in lanes -1 and 1, which are just too far off to be in the border's way.
-fn Border.points(self, repeats: Size, lane: Int) -> List<Point> {
+// The copies are in lanes -1 and 1, which are just too far off to be in the path's way.
+fn RepeatingPath.points(self, repeats: Size, lane: Int) -> List<Point> {
   left = 10 + max(-@period.x, 0) * repeats + 3 * lane * @period.y
   top = 10 - 3 * lane * @period.x
   List.filled_by(repeats * @wobbles.size, at => {
@@ -65,7 +66,7 @@ fn Border.points(self, repeats: Size, lane: Int) -> List<Point> {
   })
 }
 
-fn Border.time(self, repeats: Size) -> Duration {
+fn RepeatingPath.time(self, repeats: Size) -> Duration {
   var copies = PointSet(@period.x.abs() * repeats + 30)
   for point in @points(repeats, -1) + @points(repeats, 1) { copies.add(point) }
   var obstacles = Obstacles(copies)
@@ -125,12 +126,7 @@ fn Strip.time(self, repeats: Size) -> Duration {
     grid_of(length, @tile.size, (x, y) => @label(x, y, length))
   }
 
-  traced = if @connects_corners {
-    outlines.trace_connecting_corners(grid, label => label)
-  } else {
-    outlines.trace(grid)
-  }
-
+  traced = tracing.trace(grid, @connects_corners)
   started = Clock.monotonic()
   simplified = traced.simplify_by_label(label => @tolerances[label])
   if simplified.chains.size != traced.chains.size { panic("a chain is lost") }

@@ -4,14 +4,12 @@
 import outlines { Grid, Outlines }
 import random
 
-fn main() -> u8 {
-  args = Env.args()
-  wanted = if args.is_empty() { some(1024) } else { args[0].to_int() }
-  side = Size.of(wanted else -1) else {
-    Log.line("the side has to be a whole number")
-    return 2
-  }
+import ./support/arguments
+import ./support/patterns { grid_of }
+import ./support/tracing
 
+fn main() -> u8 {
+  side = arguments.side() else return 2
   var rng = random.new(1)
   run("map", side, (x, y) => terrain(F64(x), F64(y)))
   run("nested", side, (x, y) => depth(x, y, side) % 2)
@@ -38,15 +36,10 @@ fn terrain(x: F64, y: F64) -> Int {
 }
 
 fn run(name: Str, side: Size, label: fn(Int, Int) -> Int) {
-  grid = Grid<u8>.from_rows(List.filled_by(side, y => List.filled_by(side, x => u8(label(x, y)))))
+  grid = grid_of(side, side, label)
   for connects_corners in [false, true] {
     started = Clock.monotonic()
-    traced = if connects_corners {
-      outlines.trace_connecting_corners(grid, each_label => each_label)
-    } else {
-      outlines.trace(grid)
-    }
-
+    traced = tracing.trace(grid, connects_corners)
     was_traced = Clock.monotonic()
     polygons = traced.polygons()
     painted = outlines.paint(polygons, side, side)

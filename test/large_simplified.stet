@@ -4,6 +4,7 @@
 import outlines
 import random
 
+import ./support/arguments
 import ./support/checks { check }
 import ./support/patterns { grid_of, spiral }
 
@@ -12,13 +13,7 @@ import ./support/patterns { grid_of, spiral }
 const time_limit = 30s
 
 fn main() -> u8 {
-  args = Env.args()
-  wanted = if args.is_empty() { some(1024) } else { args[0].to_int() }
-  side = Size.of(wanted else -1) else {
-    Log.line("the side has to be a whole number")
-    return 2
-  }
-
+  side = arguments.side() else return 2
   var rng = random.new(1)
   run("noise", side, side, (_, _) => rng.below(4))
   run("mask of noise", side, side, (_, _) => rng.below(2))

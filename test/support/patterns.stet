@@ -1,4 +1,4 @@
-// Large grids for the scripts to simplify.
+// Large grids for the scripts to trace and simplify.
 
 import math { tau }
 import outlines { Grid }

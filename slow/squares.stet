@@ -6,17 +6,17 @@
 import outlines { trace, trace_connecting_corners }
 
 import ../test/support/checks { check }
-import ../test/support/patterns { framed, grid_of, ragged, spiral, tiled }
+import ../test/support/patterns { byte_grid, framed, ragged, spiral, tiled }
 
 const time_limit = 10s
 
 fn main() {
-  strips = grid_of(4096, 4096, (x, y) => tiled(ragged, y, x))
+  strips = byte_grid(4096, 4096, (x, y) => tiled(ragged, y, x))
   check("strips", strips, trace(strips), [3.0; 3], time_limit)
 
-  frames = grid_of(4095, 4092, (x, y) => framed(x, y, 4092))
+  frames = byte_grid(4095, 4092, (x, y) => framed(x, y, 4092))
   check("frames", frames, trace_connecting_corners(frames, label => label), [3.0; 2], time_limit)
 
-  coil = grid_of(4096, 4096, (x, y) => spiral(x - 2048, y - 2048))
+  coil = byte_grid(4096, 4096, (x, y) => spiral(x - 2048, y - 2048))
   check("spiral", coil, trace_connecting_corners(coil, label => label), [4096.0; 2], time_limit)
 }

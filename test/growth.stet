@@ -8,7 +8,7 @@ import ../src/lines { Line }
 import ../src/obstacles { Obstacles }
 import ../src/point_sets { PointSet }
 import ../src/tolerances { Tolerance }
-import ./support/patterns { grid_of, ragged, tiled }
+import ./support/patterns { byte_grid, ragged, tiled }
 import ./support/tracing
 
 const few_repeats = 64
@@ -121,9 +121,9 @@ fn Strip.drawn(edit rng: Rng) -> Strip {
 fn Strip.time(self, repeats: Size) -> Duration {
   length = repeats * @tile[0].size
   grid = if @is_upright {
-    grid_of(@tile.size, length, (x, y) => @label(y, x, length))
+    byte_grid(@tile.size, length, (x, y) => @label(y, x, length))
   } else {
-    grid_of(length, @tile.size, (x, y) => @label(x, y, length))
+    byte_grid(length, @tile.size, (x, y) => @label(x, y, length))
   }
 
   traced = tracing.trace(grid, @connects_corners)

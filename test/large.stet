@@ -5,7 +5,7 @@ import outlines { Grid, Outlines }
 import random
 
 import ./support/arguments
-import ./support/patterns { grid_of }
+import ./support/patterns { byte_grid }
 import ./support/tracing
 
 fn main() -> u8 {
@@ -36,7 +36,7 @@ fn terrain(x: F64, y: F64) -> Int {
 }
 
 fn run(name: Str, side: Size, label: fn(Int, Int) -> Int) {
-  grid = grid_of(side, side, label)
+  grid = byte_grid(side, side, label)
   for connects_corners in [false, true] {
     started = Clock.monotonic()
     traced = tracing.trace(grid, connects_corners)

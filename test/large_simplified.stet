@@ -6,7 +6,7 @@ import random
 
 import ./support/arguments
 import ./support/checks { check }
-import ./support/patterns { grid_of, spiral }
+import ./support/patterns { byte_grid, spiral }
 
 // For a million cells. The slowest shape takes a second or two, and quadratic time would be
 // minutes.
@@ -28,7 +28,7 @@ fn main() -> u8 {
 }
 
 fn run(name: Str, width: Size, height: Size, label: fn(Int, Int) -> Int) {
-  grid = grid_of(width, height, label)
+  grid = byte_grid(width, height, label)
   traced = outlines.trace_connecting_corners(grid, each_label => each_label)
   limit = time_limit * max(grid.cells.size >> 20, 1)
   for tolerances in [[1.0; 4], [8.5; 4], [1e9; 4], [1e9, 8.5, 0.0, 1.0]] {

@@ -4,16 +4,16 @@
 import outlines { Grid, Outlines, trace, trace_connecting_corners }
 
 import ./support/checks { check }
-import ./support/patterns { framed, grid_of, ragged, tiled }
+import ./support/patterns { byte_grid, framed, ragged, tiled }
 
 fn main() {
-  wide = grid_of(200_000, 5, (x, y) => tiled(ragged, x, y))
+  wide = byte_grid(200_000, 5, (x, y) => tiled(ragged, x, y))
   run("wide", wide, trace(wide))
 
-  tall = grid_of(5, 200_000, (x, y) => tiled(ragged, y, x))
+  tall = byte_grid(5, 200_000, (x, y) => tiled(ragged, y, x))
   run("tall", tall, trace(tall))
 
-  frame = grid_of(9, 112_004, (x, y) => framed(x, y, 112_004))
+  frame = byte_grid(9, 112_004, (x, y) => framed(x, y, 112_004))
   run("framed", frame, trace_connecting_corners(frame, label => label))
 }
 

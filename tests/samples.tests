@@ -3,16 +3,11 @@
 import outlines { Contour, Grid, Outlines, Point }
 import random
 
-import ../test/support/patterns { ragged, tiled }
+import ../test/support/patterns { grid_of, ragged, tiled }
 
 // Reads a picture that has one character for each cell, and spaces between its rows.
 pub fn picture(rows: Str) -> Grid<Char> {
   Grid<Char>.from_rows(rows.words().map(row => row.char_list())) catch e { panic("{e}") }
-}
-
-// Makes a square picture from the character in each column and row.
-pub fn drawn(side: Size, cell: fn(Int, Int) -> Char) -> Grid<Char> {
-  Grid.new(side, side, List.filled_by(side * side, at => cell(at % side, at / side)))
 }
 
 pub fn path(points: [(Int, Int)]) -> List<Point> { points.map(((x, y)) => Point { x, y }) }
@@ -31,9 +26,8 @@ pub fn Sample.trace(self) -> Outlines<Int> {
 
 // Calls check with every grid of this size, with corners apart, tied, and ranked.
 pub fn each_small<E>(width: Size, height: Size, labels: Size, check: fn(Sample) fails E) fails E {
-  count = width * height
-  for number in 0..labels.pow(count) {
-    grid = grid_of(width, height, List.filled_by(count, at => number / labels.pow(at) % labels))
+  for number in 0..labels.pow(width * height) {
+    grid = grid_of(width, height, (x, y) => number / labels.pow(y * width + x) % labels)
     check(Sample { grid, ranks: none })
     check(Sample { grid, ranks: List.filled(labels, 0) })
     check(Sample { grid, ranks: List.filled_by(labels, label => label) })
@@ -64,7 +58,10 @@ pub fn generated(seed: u64) -> Sample {
 
   var ranks = List<Int>()
   for _ in 0..labels { ranks.push(rng.below(3)) }
-  Sample { grid: grid_of(width, height, cells), ranks: if rng.below(3) > 0 { ranks } else { none } }
+  Sample {
+    grid: Grid.new(width, height, cells),
+    ranks: if rng.below(3) > 0 { ranks } else { none },
+  }
 }
 
 // Overlapping discs, which have long borders, and a few single cells that get in their way.
@@ -81,20 +78,19 @@ pub fn islands(seed: u64) -> Sample {
   }
 
   ranks: List<Int> = [0, 1, 2]
-  Sample { grid: grid_of(width, height, cells), ranks: if rng.below(2) > 0 { ranks } else { none } }
+  Sample {
+    grid: Grid.new(width, height, cells),
+    ranks: if rng.below(2) > 0 { ranks } else { none },
+  }
 }
 
 // One of its borders can only be straightened from one end.
 pub fn ragged_strip(length: Size, is_upright: Bool) -> Sample {
   grid = if is_upright {
-    grid_of(5, length, List.filled_by(5 * length, at => tiled(ragged, at / 5, at % 5)))
+    grid_of(5, length, (x, y) => tiled(ragged, y, x))
   } else {
-    grid_of(length, 5, List.filled_by(5 * length, at => tiled(ragged, at % length, at / length)))
+    grid_of(length, 5, (x, y) => tiled(ragged, x, y))
   }
 
   Sample { grid, ranks: none }
-}
-
-fn grid_of(width: Size, height: Size, take cells: List<Int>) -> Grid<Int> {
-  Grid.new(width, height, cells) catch e { panic("{e}") }
 }

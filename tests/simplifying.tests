@@ -2,7 +2,8 @@
 
 import outlines { Grid, Outlines, Point, Simplified, trace, trace_connecting_corners }
 
-import ./samples { drawn, path, picture }
+import ../test/support/patterns { grid_of }
+import ./samples { path, picture }
 
 fn changed(traced: Outlines<Char>, tolerance: F64) -> List<List<Point>> {
   changed_in(traced, traced.simplify(tolerance))
@@ -95,7 +96,7 @@ test "cells that connect by a corner become two triangles that meet there" {
 }
 
 test "a large square only loses a corner once the tolerance reaches its diagonal" {
-  traced = trace(drawn(300, (x, y) => if x < 299 and y < 299 { '1' } else { '0' }))
+  traced = trace(grid_of(300, 300, (x, y) => if x < 299 and y < 299 { '1' } else { '0' }))
   expect traced.simplify(211.0).polygon(0).outer == path([(0, 0), (299, 0), (299, 299), (0, 299)])
 
   halved = traced.simplify(212.0).polygon(0)
@@ -104,7 +105,7 @@ test "a large square only loses a corner once the tolerance reaches its diagonal
 }
 
 test "a long staircase keeps every point at 0.7, and only its ends at 0.71" {
-  grid = drawn(300, (x, y) => if x > y { '1' } else { '0' })
+  grid = grid_of(300, 300, (x, y) => if x > y { '1' } else { '0' })
   (stairs, slope) = (trace(grid).simplify(0.7), trace(grid).simplify(0.71))
   expect stairs.polygon(1).label == '1' and stairs.polygon(1).outer.size == 600
   expect stairs.polygon(1).area() == 44_850.0

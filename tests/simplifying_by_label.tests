@@ -2,7 +2,8 @@
 
 import outlines { Grid, Outlines, Point, Simplified, trace, trace_connecting_corners }
 
-import ./samples { drawn, path, picture }
+import ../test/support/patterns { grid_of }
+import ./samples { path, picture }
 import ./simplifying { changed_in, traced_disc }
 
 // The labels are digits, and each is a position in the list of tolerances.
@@ -63,7 +64,7 @@ test "a coarse border doesn't jump over an island that's kept exactly" {
 }
 
 test "a large square keeps the corner that it can't lose without jumping over an island" {
-  grid = drawn(300, (x, y) => {
+  grid = grid_of(300, 300, (x, y) => {
     if (x, y) == (200, 200) { '2' } else if x < 299 and y < 299 { '1' } else { '0' }
   })
 

@@ -1,10 +1,17 @@
-// Large grids for the scripts to trace and simplify.
+// Grids and patterns of any size, for the scripts and the tests.
 
 import math { tau }
 import outlines { Grid }
 
-pub fn grid_of(width: Size, height: Size, label: fn(Int, Int) -> Int) -> Grid<u8> {
-  Grid.new(width, height, List.filled_by(width * height, at => u8(label(at % width, at / width))))
+// Makes a grid from the label in each column and row.
+pub fn grid_of<L: Owned>(width: Size, height: Size, label: fn(Int, Int) -> L) -> Grid<L> {
+  cells = List.filled_by(width * height, at => label(at % width, at / width))
+  Grid.new(width, height, cells) catch e { panic("{e}") }
+}
+
+// The same, with a byte for each cell, which keeps the scripts' large grids small.
+pub fn byte_grid(width: Size, height: Size, label: fn(Int, Int) -> Int) -> Grid<u8> {
+  grid_of(width, height, (x, y) => u8(label(x, y)))
 }
 
 // Its border can only be straightened from the middle outward, a point at a time.

@@ -16,6 +16,16 @@ pub fn box(left: Int, top: Int, right: Int, bottom: Int) -> Contour {
   path([(left, top), (right, top), (right, bottom), (left, bottom)])
 }
 
+// A disc of radius 100, in the middle of its background.
+pub fn traced_disc() -> Outlines<Int> {
+  grid = grid_of(220, 220, (column, row) => {
+    (x, y) = (F64(column) - 109.5, F64(row) - 109.5)
+    Int(x * x + y * y <= 10_000.0)
+  })
+
+  outlines.trace(grid)
+}
+
 // A grid of small numbers and how to trace it. With no ranks, corners don't connect.
 pub data Sample { grid: Grid<Int>, ranks: List<Int>? }
 

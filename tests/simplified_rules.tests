@@ -3,8 +3,8 @@
 import outlines { Outlines, Point, Ring, Simplified }
 import random
 
-import ./maps { Paths }
 import ./samples { Sample }
+import ./simplified_model as model { Paths }
 
 test "the rules hold for every small grid of two labels" {
   set_time_limit(120s)
@@ -95,11 +95,11 @@ fn check_simplified(
 
   for id, chain in traced.chains {
     expect limits[id].all(quarters => is_thinned(chain.points, paths[id], sample, quarters))
-    expect maps.is_clear(paths, id)
+    expect model.is_clear(paths, id)
     expect not limits[id].has(0) or paths[id] == chain.points
   }
 
-  expect maps.has_its_regions(traced, paths)
+  expect model.has_its_regions(traced, paths)
   check_nothing_needless(traced, paths, sample, limits)
   check_polygons(traced, simplified, paths, sample)
 }
@@ -117,7 +117,7 @@ fn is_thinned(traced: [Point], kept: [Point], sample: Sample, quarters: Int) -> 
     }
 
     is_corner = point.x % sample.grid.width == 0 and point.y % sample.grid.height == 0
-    if is_corner or not maps.is_near(point, kept[next - 1], kept[next], quarters) { return false }
+    if is_corner or not model.is_near(point, kept[next - 1], kept[next], quarters) { return false }
   }
 
   next == kept.size
@@ -130,8 +130,8 @@ fn check_nothing_needless(traced: Outlines<Int>, paths: Paths, sample: Sample, l
     for at in 1..path.size - 1 {
       fewer[id] = path[..at] + path[at + 1..]
       expect not (limits[id].all(quarters => is_thinned(points, fewer[id], sample, quarters))
-        and maps.is_clear(fewer, id)
-        and maps.has_its_regions(traced, fewer))
+        and model.is_clear(fewer, id)
+        and model.has_its_regions(traced, fewer))
     }
 
     fewer[id] = path
@@ -145,7 +145,7 @@ fn check_polygons(
   sample: Sample,
 ) {
   (width, height) = (sample.grid.width, sample.grid.height)
-  shapes = maps.shapes(traced, paths)
+  shapes = model.shapes(traced, paths)
   polygons = simplified.polygons()
   expect polygons.size == shapes.size
   expect polygons.sum(polygon => polygon.area()) == F64(width * height)
@@ -168,7 +168,7 @@ fn check_polygons(
 
 // A contour has its ring's points in order, from the leftmost of its top row.
 fn check_contour(contour: [Point], ring: Ring, paths: Paths) {
-  points = maps.joined(ring, paths)[1..]
+  points = model.joined(ring, paths)[1..]
   expect any at in 0..points.size { contour == points[at..] + points[..at] }
   expect points.min_by(point => (point.y, point.x)) == contour[0]
 }

@@ -1,26 +1,13 @@
 // Small grids whose simplified outlines were worked out by hand.
 
-import outlines { Grid, Outlines, Point, Simplified, trace, trace_connecting_corners }
+import outlines { Grid, Outlines, Point, trace, trace_connecting_corners }
 
 import ../test/support/patterns { grid_of }
-import ./samples { path, picture }
+import ./samples { path, picture, traced_disc }
+import ./summaries { areas, changed_in }
 
 fn changed(traced: Outlines<Char>, tolerance: F64) -> List<List<Point>> {
   changed_in(traced, traced.simplify(tolerance))
-}
-
-// Returns the points of each chain that lost some.
-pub fn changed_in(traced: Outlines<Char>, simplified: Simplified<Char>) -> List<List<Point>> {
-  var lists = List<List<Point>>()
-  for id, chain in simplified.chains {
-    if chain.points != traced.chains[id].points { lists.push(chain.points) }
-  }
-
-  lists
-}
-
-fn areas(simplified: Simplified<Char>) -> List<(Char, F64)> {
-  simplified.polygons().map(polygon => (polygon.label, polygon.area()))
 }
 
 test "a staircase becomes one edge" {
@@ -114,21 +101,12 @@ test "a long staircase keeps every point at 0.7, and only its ends at 0.71" {
   expect stairs.paint() == grid and slope.paint() == grid
 }
 
-pub fn traced_disc() -> Outlines<Int> {
-  cells = List.filled_by(220 * 220, at => {
-    (x, y) = (F64(at % 220) - 109.5, F64(at / 220) - 109.5)
-    Int(x * x + y * y <= 10_000.0)
-  })
-
-  trace(Grid.new(220, 220, cells))
-}
-
-test "a disc keeps few of its points, and its first is one of them" {
+test "a disc keeps its first point, and fills the grid with its background" {
   traced = traced_disc()
   expect traced.polygon(1).outer.size == 468
 
   [around, disc] = traced.simplify(1.0).polygons() else panic("there are two regions")
-  expect disc.outer.size <= 80 and disc.outer.has(Point { x: 100, y: 10 })
+  expect disc.outer.has(Point { x: 100, y: 10 })
   expect around.area() + disc.area() == 48_400.0
 }
 

@@ -3,17 +3,12 @@
 import outlines { Grid, Outlines, Point, Simplified, trace, trace_connecting_corners }
 
 import ../test/support/patterns { grid_of }
-import ./samples { path, picture }
-import ./simplifying { changed_in, traced_disc }
+import ./samples { path, picture, traced_disc }
+import ./summaries { areas, changed_in }
 
 // The labels are digits, and each is a position in the list of tolerances.
 fn simplify(traced: Outlines<Char>, tolerances: [F64]) -> Simplified<Char> {
   traced.simplify_by_label(label => tolerances[label.to_digit(10) else panic("it's a digit")])
-}
-
-// Returns the polygons' areas, in the order of their labels.
-fn areas(simplified: Simplified<Char>) -> List<F64> {
-  simplified.polygons().sorted_by(polygon => polygon.label).map(polygon => polygon.area())
 }
 
 test "each staircase is simplified by its own labels' tolerance" {
@@ -22,12 +17,12 @@ test "each staircase is simplified by its own labels' tolerance" {
 
   first = simplify(traced, [1.0, 1.0, 0.0, 0.0])
   expect changed_in(traced, first) == [path([(4, 3), (1, 0)])]
-  expect areas(first) == [11.5, 4.5, 10.0, 6.0]
+  expect areas(first) == [('0', 11.5), ('1', 4.5), ('2', 10.0), ('3', 6.0)]
   expect first.paint() == grid
 
   second = simplify(traced, [0.0, 0.0, 1.0, 1.0])
   expect changed_in(traced, second) == [path([(8, 3), (5, 0)])]
-  expect areas(second) == [10.0, 6.0, 11.5, 4.5]
+  expect areas(second) == [('0', 10.0), ('1', 6.0), ('2', 11.5), ('3', 4.5)]
 }
 
 test "two bumps of one shape lose different points" {
@@ -35,14 +30,14 @@ test "two bumps of one shape lose different points" {
 
   fine = simplify(traced, [1.0, 1.0, 0.5, 0.5])
   expect changed_in(traced, fine) == [path([(0, 2), (5, 2)])]
-  expect areas(fine) == [10.0, 5.0, 7.0, 8.0]
+  expect areas(fine) == [('0', 10.0), ('1', 5.0), ('2', 7.0), ('3', 8.0)]
   expect fine.paint() == picture("00000 00000 11111 22222 23332 33333")
 
   coarser = simplify(traced, [1.0, 1.0, 0.99, 0.99])
   [flat, peak] = changed_in(traced, coarser) else panic("two chains change")
   expect flat == path([(0, 2), (5, 2)])
   expect peak == path([(0, 5), (1, 4), (5, 5)]) or peak == path([(0, 5), (4, 4), (5, 5)])
-  expect areas(coarser) == [10.0, 5.0, 7.5, 7.5]
+  expect areas(coarser) == [('0', 10.0), ('1', 5.0), ('2', 7.5), ('3', 7.5)]
 }
 
 test "a shared border takes the smaller tolerance, whichever side has it" {
@@ -70,13 +65,13 @@ test "a large square keeps the corner that it can't lose without jumping over an
 
   simplified = simplify(trace(grid), [212.0, 212.0, 0.0])
   expect simplified.polygon(0).outer == path([(0, 0), (299, 0), (299, 299), (0, 299)])
-  expect areas(simplified) == [599.0, 89_400.0, 1.0]
+  expect areas(simplified) == [('1', 89_400.0), ('0', 599.0), ('2', 1.0)]
 }
 
 test "cells that connect by a corner become triangles or stay squares, by their label" {
   traced = trace_connecting_corners(picture("00002222 01002322 00102232 00002222"), label => label)
   simplified = simplify(traced, [100.0, 100.0, 0.0, 0.0])
-  expect areas(simplified) == [15.0, 1.0, 14.0, 2.0]
+  expect areas(simplified) == [('0', 15.0), ('2', 14.0), ('1', 1.0), ('3', 2.0)]
 
   (triangles, squares) = (simplified.polygon(2), simplified.polygon(3))
   expect triangles.label == '1' and triangles.outer.size == 6
@@ -106,7 +101,7 @@ test "of several bad tolerances, the error is for the first region's" {
 test "labels that aren't in the grid don't matter" {
   one_region =
     trace(picture("00")).simplify_by_label(label => if label == '0' { 1.0 } else { -1.0 })
-  expect areas(one_region) == [2.0]
+  expect areas(one_region) == [('0', 2.0)]
   expect trace(picture("")).simplify_by_label(_ => -1.0).regions.is_empty()
 }
 

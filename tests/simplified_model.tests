@@ -1,5 +1,5 @@
-// A slow model of what makes simplified chains the same map. It follows the ticket's words, tries
-// every pair of edges, and shares no code with the package.
+// A slow model of what makes simplified chains the same map. It follows the rules in NOTES.md,
+// tries every pair of edges, and shares no code with the package.
 
 import outlines { Outlines, Point, Ring }
 

@@ -1,6 +1,6 @@
 // The area of a polygon whose edges may slant, which is a whole number or ends in a half.
 //
-// It shares no arithmetic with Polygon.area, since each is tested against the other.
+// It shares no arithmetic with Polygon.area, since it's tested against that.
 
 import ./geometry { Point }
 import ./polygons { after }

@@ -262,4 +262,3 @@ Keep every spec function and slow model apart from the code that it checks, howe
 - After any change, run `stet prove --thorough`, and then `stet test --thorough --scripts`.
 - After you change a claim or a proof, run slow/dependent.sh, which releases a program that depends on the package.
 - After you change how chains are thinned, time the slowest images with `stet build slow/squares.stet -o tmp/squares && tmp/squares`.
-- After `stet prove --prune`, put back the step in src/regions.stet whose comment says not to prune it.

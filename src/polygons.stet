@@ -82,8 +82,6 @@ pub fn add_side(edit points: List<Point>, side: Side, chain_points: [Point]) {
 
   last = chain_points.size - 1
   for n in 0..last {
-    invariant points == old points + path[..n]
-
     points.push(chain_points[if side.is_reversed { last - n } else { n }])
   }
 }

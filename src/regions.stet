@@ -62,9 +62,10 @@ pub fn find<L: Equal + Copy>(grid: Grid<L>, links: [Link]) -> (List<Region<L>>, 
       start = Point { x: at % grid.width, y: at / grid.width }
       regions.push(Region { label: grid.cells[at], area: 0, start })
     } else if regions[id].label != grid.cells[at] {
+      spec first = regions[id].start.y * grid.width + regions[id].start.x
+
       // Only a label with an `==` of its own, such as one that has a tolerance, can get here. No
       // claim needs this step, but README.md's word on that rests on it, so don't prune it.
-      spec first = regions[id].start.y * grid.width + regions[id].start.x
       prove not is_consistent(grid.cells) by {
         connected_cells_are_equal(ids, grid, links, first, at)
       }

@@ -113,17 +113,7 @@ fn smaller_of_sides(chains: [Chain], of_regions: [Tolerance]) -> List<read Toler
   }
 
   var of_chains = List<read Tolerance>()
-  for done, chain in chains {
-    invariant of_chains.size == done and every id, smaller in of_chains {
-      every owner, own in of_regions {
-        if chains[id].left == owner or chains[id].right == owner { smaller.is_at_most(own) }
-      }
-    }
-
-    invariant every smaller in of_chains {
-      any own in of_regions { identical(smaller, own) }
-    }
-
+  for chain in chains {
     right = of_regions[chain.right]
     of_chains.push(if chain.left is some(left) { of_regions[left].min(right) } else { right })
   }

@@ -16,10 +16,13 @@ const short_rows = 4 * least_band_rows
 pub type Obstacles { points: PointSet, searched: Map<Band, Memory> = Map() }
 
 // What's known of a band that was searched before.
-type Memory = unmeasured | measured(Frozen<Gap>)
+type Memory = unmeasured | measured(Gap)
 
 // What a triangle meets in a band: the first point that's in it, or else a gap that holds it.
-type Passage = blocked(Point) | clear(Frozen<Gap>)
+type Passage = blocked(Point) | clear(Gap)
+
+// The points on each side of a gap that's being measured, in reading order.
+type Sides { west: List<Point> = [], east: List<Point> = [] }
 
 pub fn Obstacles.new(take points: PointSet) -> Obstacles { Obstacles { points } }
 
@@ -55,64 +58,73 @@ fn Obstacles.find_in_rows(self, triangle: Triangle, top: Int, end: Int) -> Point
 fn Obstacles.find_in_band(edit self, triangle: Triangle, band: Band) -> Point? {
   if @points.is_blank(band.top, band.end()) { return none }
 
-  // Most bands are only searched once, and then their gaps aren't worth measuring.
-  if not @searched.has(band) {
-    @searched[band] = :unmeasured
-    return @find_in_rows(triangle, band.top, band.end())
-  }
-
-  match @pass_through(triangle, band) {
-    :blocked(point) => point
-    :clear(_) => none
+  match @searched.get(band) {
+    // Most bands are only searched once, and then their gaps aren't worth measuring.
+    none => {
+      @searched[band] = :unmeasured
+      @find_in_rows(triangle, band.top, band.end())
+    }
+    some(:measured(gap)) if gap.holds(triangle) => none
+    else => match @measure(triangle, band) {
+      :blocked(point) => point
+      :clear(gap) => {
+        @searched[band] = :measured(gap)
+        none
+      }
+    }
   }
 }
 
-// Uses the band's last gap if the triangle still fits it, or else looks for a new one to keep.
-fn Obstacles.pass_through(edit self, triangle: Triangle, band: Band) -> Passage {
+// Looks for a new gap that holds the triangle all the way down a band.
+fn Obstacles.measure(edit self, triangle: Triangle, band: Band) -> Passage {
   decreases (band.rows, 1)
 
-  if @searched.get(band) is some(:measured(gap)) and gap.holds(triangle) { return :clear(gap) }
+  if band.rows <= least_band_rows { return @measure_rows(triangle, band) }
 
-  passage = if band.rows <= least_band_rows {
-    @measure_rows(triangle, band)
-  } else {
-    // allow(deep-input): each level halves the band's rows, so there are fewer than 64.
-    @join_halves(triangle, band)
-  }
-
-  if passage is :clear(gap) { @searched[band] = :measured(gap) }
-  passage
+  // allow(deep-input): each level halves the band's rows, so there are fewer than 64.
+  @join_halves(triangle, band)
 }
 
 fn Obstacles.measure_rows(self, triangle: Triangle, band: Band) -> Passage {
-  var west = List<Point>(), east = List<Point>()
+  var sides = Sides {}
   for y in band.top..band.end() {
     Columns { first, last } = triangle.columns_in(y)
-    if @points.last_before(first, y) is some(point) { west.push(point) }
+    if @points.last_before(first, y) is some(point) { sides.west.push(point) }
     if @points.first_from(first, y) is some(point) {
       if point.x <= last { return :blocked(point) }
-      east.push(point)
+      sides.east.push(point)
     }
   }
 
-  :clear(Frozen.of(Gap(west, east)))
+  :clear(Gap(sides.west, sides.east))
 }
 
+// A half is only measured again if the triangle no longer fits the gap that it had.
 fn Obstacles.join_halves(edit self, triangle: Triangle, band: Band) -> Passage {
   require band.rows > least_band_rows
   decreases (band.rows, 0)
 
-  var west = List<Point>(), east = List<Point>()
+  var sides = Sides {}
   for half in band.halves(triangle) {
     if @points.is_blank(half.top, half.end()) { continue }
-    match @pass_through(triangle, half) {
+    if @searched.get(half) is some(:measured(gap)) and gap.holds(triangle) {
+      sides.add(gap)
+      continue
+    }
+
+    match @measure(triangle, half) {
       :blocked(point) => return :blocked(point)
       :clear(gap) => {
-        west.extend(gap.west)
-        east.extend(gap.east)
+        sides.add(gap)
+        @searched[half] = :measured(gap)
       }
     }
   }
 
-  :clear(Frozen.of(Gap(west, east)))
+  :clear(Gap(sides.west, sides.east))
+}
+
+fn Sides.add(edit self, gap: Gap) {
+  @west.extend(gap.west)
+  @east.extend(gap.east)
 }
